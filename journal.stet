@@ -3,3 +3,11 @@
 pub module
 
 must be proved
+
+import ./internal/encoding
+
+// Who acted, what changed, and when.
+pub type Entry = encoding.Entry
+
+// Returns how many bytes of a file the entry takes: 36, plus the sizes of its two texts.
+pub fn encoded_size(entry: Entry) -> Size { encoding.encoded_size(entry) }
