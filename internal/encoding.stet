@@ -6,6 +6,8 @@
 // The first five parts are the header. It has its own checksum so that a reader can trust the sizes
 // before it has the rest, and so tell an entry that was cut short from one whose size was damaged.
 
+part encoding_proofs
+
 import crc
 
 pub data Entry { actor: Text, change: Text, time: Moment }
@@ -57,6 +59,19 @@ pub fn decode_header(bytes: [u8]) -> Header? {
 
 // Returns the entry that `bytes` starts with, or none if it's incomplete or invalid.
 pub fn decode_first(bytes: [u8]) -> Entry? {
+  claim if result is some(entry) { encoding(entry).is_prefix_of(bytes) } by {
+    if result is some(entry) {
+      prove has_parts(bytes, entry)
+      parts_make_encoding(bytes, entry)
+    }
+  }
+
+  claim every entry: Entry {
+    if encoding(entry).is_prefix_of(bytes) { result == entry }
+  } by {
+    encoding_has_parts(bytes, entry)
+  }
+
   header = try decode_header(bytes)
   if header.entry_size() > bytes.size { return none }
 
@@ -75,13 +90,16 @@ pub spec fn encoding(entry: Entry) -> List<u8> {
 }
 
 spec fn header_fields(entry: Entry) -> List<u8> {
-  micros = entry.time.micros()
   big_endian_bytes(Int(marker), 4)
-    + big_endian_bytes(if micros < 0 { micros + (1 << 64) } else { micros }, 8)
+    + big_endian_bytes(twos_complement(entry.time.micros()), 8)
     + big_endian_bytes(entry.actor.size, 8)
     + big_endian_bytes(entry.change.size, 8)
 }
 
 spec fn with_checksum(bytes: [u8]) -> List<u8> {
   bytes + big_endian_bytes(Int(crc.crc32c_of(0, bytes)), 4)
+}
+
+spec fn twos_complement(n: Int) -> Int {
+  if n < 0 { n + (1 << 64) } else { n }
 }

@@ -1,0 +1,73 @@
+// Shows that `encoding` and the decoder agree on where each part of an entry is.
+part of encoding
+
+// Whether each part of the entry is at the offset where the decoder looks for it.
+spec fn has_parts(bytes: [u8], entry: Entry) -> Bool {
+  actor_end = header_size + entry.actor.size
+  change_end = actor_end + entry.change.size
+  change_end + checksum_size <= bytes.size
+    and bytes.load_be32(0) == marker
+    and Int(bytes.load_be64(4)) == twos_complement(entry.time.micros())
+    and Int(bytes.load_be64(12)) == entry.actor.size
+    and Int(bytes.load_be64(20)) == entry.change.size
+    and bytes.load_be32(28) == crc.crc32c_of(0, bytes[..28])
+    and bytes[header_size..actor_end] == entry.actor.bytes
+    and bytes[actor_end..change_end] == entry.change.bytes
+    and bytes.load_be32(change_end) == crc.crc32c_of(0, bytes[header_size..change_end])
+}
+
+proof fn parts_make_encoding(bytes: [u8], entry: Entry) {
+  require has_parts(bytes, entry)
+
+  claim encoding(entry).is_prefix_of(bytes)
+
+  change_end = header_size + entry.actor.size + entry.change.size
+  u32_at(bytes, 0, marker)
+  u64_at(bytes, 4, twos_complement(entry.time.micros()))
+  u64_at(bytes, 12, entry.actor.size)
+  u64_at(bytes, 20, entry.change.size)
+  prove bytes[..28] == header_fields(entry)
+  u32_at(bytes, 28, crc.crc32c_of(0, bytes[..28]))
+  prove bytes[..header_size] == with_checksum(header_fields(entry))
+  prove bytes[header_size..change_end] == entry.actor.bytes + entry.change.bytes
+  u32_at(bytes, change_end, crc.crc32c_of(0, bytes[header_size..change_end]))
+  prove bytes[header_size..change_end + 4] == with_checksum(entry.actor.bytes + entry.change.bytes)
+}
+
+proof fn encoding_has_parts(bytes: [u8], entry: Entry) {
+  claim if encoding(entry).is_prefix_of(bytes) { has_parts(bytes, entry) }
+
+  if encoding(entry).is_prefix_of(bytes) {
+    change_end = header_size + entry.actor.size + entry.change.size
+    prove bytes[..header_size] == with_checksum(header_fields(entry))
+    prove bytes[header_size..change_end + 4]
+      == with_checksum(entry.actor.bytes + entry.change.bytes)
+    prove bytes[..28] == header_fields(entry)
+    prove bytes[header_size..change_end] == entry.actor.bytes + entry.change.bytes
+    u32_at(bytes, 0, marker)
+    u64_at(bytes, 4, twos_complement(entry.time.micros()))
+    u64_at(bytes, 12, entry.actor.size)
+    u64_at(bytes, 20, entry.change.size)
+    u32_at(bytes, 28, crc.crc32c_of(0, bytes[..28]))
+    u32_at(bytes, change_end, crc.crc32c_of(0, bytes[header_size..change_end]))
+  }
+}
+
+// A load gives a number exactly when that number's bytes are there.
+proof fn u32_at(bytes: [u8], at: Int, n: u32) {
+  require 0 <= at, at + 4 <= bytes.size
+
+  claim (bytes.load_be32(at) == n) == (bytes[at..at + 4] == big_endian_bytes(Int(n), 4))
+
+  loads_32(bytes, at)
+  big_endian_order(bytes[at..at + 4], big_endian_bytes(Int(n), 4))
+}
+
+proof fn u64_at(bytes: [u8], at: Int, n: Int) {
+  require 0 <= at, at + 8 <= bytes.size, 0 <= n < 1 << 64
+
+  claim (Int(bytes.load_be64(at)) == n) == (bytes[at..at + 8] == big_endian_bytes(n, 8))
+
+  loads_64(bytes, at)
+  big_endian_order(bytes[at..at + 8], big_endian_bytes(n, 8))
+}
