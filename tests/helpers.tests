@@ -1,0 +1,17 @@
+import grants
+import ../journal { Entry, FileNumber }
+
+// Returns an entry whose encoding takes `size` bytes, and which `label` tells apart from others.
+pub fn sized(label: Str, size: Size) -> Entry {
+  Entry {
+    actor: label,
+    change: "x".repeat(size - 36 - label.size),
+    time: Moment.from_seconds(size),
+  }
+}
+
+pub fn replayed(from_file: FileNumber = 1) -> List<Entry> {
+  var entries = List<Entry>()
+  journal.replay(grants.fake_folder().readable, from_file, (entry, _) => entries.push(entry))
+  entries
+}

@@ -1,0 +1,71 @@
+import grants
+import system { FakeDisk }
+import ../internal/encoding { encode }
+import ../journal { Damaged, Entry, MissingFile, Position }
+import ./helpers { replayed, sized }
+
+with Fs, Disk, FileInfo, FileControl = FakeDisk.new()
+
+const a = sized("a", 40)
+const b = sized("b", 50)
+const c = sized("c", 60)
+
+fn put(name: Str, entries: [Entry]) {
+  Fs.write_file(name, entries.flat_map(entry => encode(entry)))
+}
+
+test "an empty folder has no entries" { expect replayed() == [] }
+
+test "entries come back in order, with their positions, and other files are ignored" {
+  put("00000002.journal", [c])
+  put("00000001.journal", [a, b])
+  Fs.write_file("README", "not a journal file")
+
+  var seen = List<(Entry, Int, Int)>()
+  journal.replay(
+    grants.fake_folder().readable,
+    (entry, at) => seen.push((entry, at.file, at.offset)),
+  )
+  expect seen == [(a, 1, 0), (b, 1, 40), (c, 2, 0)]
+}
+
+test "files are in the order of their numbers, even when those outgrow their padding" {
+  put("99999999.journal", [a])
+  put("100000000.journal", [b])
+  expect replayed(from_file: 99_999_999) == [a, b]
+}
+
+test "an entry may be larger than one read, or end exactly where one does" {
+  entries = [a, sized("large", each(65_495, 65_496, 65_497, 65_536, 200_000)), b]
+  put("00000001.journal", entries)
+  expect replayed() == entries
+}
+
+test "a missing file is reported, unless the replay starts after it" {
+  expect replayed(from_file: 2) fails MissingFile { file: 2 }
+  put("00000002.journal", [a])
+  put("00000004.journal", [c])
+  expect replayed() fails MissingFile { file: 1 }
+  expect replayed(from_file: 2) fails MissingFile { file: 3 }
+  expect replayed(from_file: 4) == [c]
+  expect replayed(from_file: 5) fails MissingFile { file: 5 }
+}
+
+test "a changed byte is reported at its entry, wherever it is" {
+  var bytes = encode(a) + encode(b)
+  changed = each(0..90)
+  bytes[changed] ^= 1
+  Fs.write_file("00000001.journal", bytes)
+  offset = if changed < 40 { 0 } else { 40 }
+  expect replayed() fails Damaged { at: Position { file: 1, offset } }
+}
+
+data Found { actor: Text }
+
+test "a replay stops when its visitor fails" {
+  put("00000001.journal", [a, b])
+  folder = grants.fake_folder()
+  expect journal.replay(folder.readable, (entry, _) => fail Found {
+    actor: entry.actor,
+  }) fails Found { actor: "a" }
+}
