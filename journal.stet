@@ -9,6 +9,7 @@ import io
 import ./internal/encoding
 import ./internal/layout
 import ./internal/reading
+import ./internal/writing
 
 // Who acted, what changed, and when.
 pub type Entry = encoding.Entry
@@ -19,11 +20,66 @@ pub type FileNumber = layout.FileNumber
 // Where an entry starts, as a file's number and an offset into that file.
 pub type Position = layout.Position
 
+pub type TooLarge = layout.TooLarge
+pub type OutOfFileNumbers = layout.OutOfFileNumbers
+pub type FileOverCap = writing.FileOverCap
 pub type Damaged = reading.Damaged
 pub type MissingFile = reading.MissingFile
 
 // Returns how many bytes of a file the entry takes: 36, plus the sizes of its two texts.
 pub fn encoded_size(entry: Entry) -> Size { encoding.encoded_size(entry) }
+
+// A journal that's open for appending. No file in its folder grows past `cap` bytes.
+pub unique type Journal { folder: grants.Writable, pub readonly cap: Size, end: Position }
+
+// Opens the journal in `folder`, and creates the folder if it's missing.
+pub fn Journal.open(take folder: grants.Writable, cap: Size) -> Journal
+    fails FileOverCap | Damaged | MissingFile | io.Error uses files {
+  // With this limit, the folder itself would refuse a write that went past the cap.
+  capped = folder.with_max_file_size(cap)
+  capped.make_folders(".")
+  writing.check_file_sizes(capped.readable, cap)
+  end = writing.find_end(capped)
+  Journal { folder: capped, cap, end }
+}
+
+// An append that has been started. Its entry is held in memory, and every path has to commit it
+// or abandon it.
+pub unique type Reservation { bytes: List<u8> } must finish
+
+// Starts an append, or refuses an entry that no file has room for. Reserve an action's entry before
+// you act, so that you never do something that's too large to record.
+pub fn Journal.reserve(self, entry: Entry) -> Reservation fails TooLarge {
+  size = encoded_size(entry)
+  if size > @cap { fail TooLarge { size, cap: @cap } }
+  Reservation { bytes: encoding.encode(entry) }
+}
+
+// Writes the entry after all that were committed before it, and returns its position once it's
+// safely on disk.
+pub fn Journal.commit(edit self, take reservation: Reservation) -> Position
+    fails TooLarge | OutOfFileNumbers | io.Error uses files {
+  Reservation { bytes } = take reservation
+  at = layout.place(@end, bytes.size, @cap)
+  writing.write_entry(@folder, at, bytes)
+  @end = Position { file: at.file, offset: at.offset + bytes.size }
+  at
+}
+
+// Gives up an append, of which nothing has been written.
+pub fn Reservation.abandon(take self) { Reservation { .. } = take self }
+
+// Reserves an entry and commits it.
+pub fn Journal.append(edit self, entry: Entry) -> Position
+    fails TooLarge | OutOfFileNumbers | io.Error uses files {
+  @commit(@reserve(entry))
+}
+
+// Calls `replay` on this journal's folder.
+pub fn Journal.replay<E>(self, from_file: FileNumber = 1, visit: fn(Entry, Position) fails E)
+    fails E | Damaged | MissingFile | io.Error uses files.read {
+  reading.replay(@folder.readable, from_file, visit)
+}
 
 // Passes `visit` each entry of the journal in `folder`, oldest first, and stops if `visit` fails.
 // If the oldest files have been archived, `from_file` says which one to start with.

@@ -1,5 +1,5 @@
 import grants
-import ../journal { Entry, FileNumber }
+import ../journal { Entry, FileNumber, Journal }
 
 // Returns an entry whose encoding takes `size` bytes, and which `label` tells apart from others.
 pub fn sized(label: Str, size: Size) -> Entry {
@@ -14,4 +14,14 @@ pub fn replayed(from_file: FileNumber = 1) -> List<Entry> {
   var entries = List<Entry>()
   journal.replay(grants.fake_folder().readable, from_file, (entry, _) => entries.push(entry))
   entries
+}
+
+pub fn open(cap: Size) -> Journal {
+  Journal.open(grants.fake_folder().with_max_file_size(cap), cap)
+}
+
+// Returns the size of each journal file, oldest first.
+pub fn file_sizes() -> List<Int> {
+  files = grants.fake_folder().readable.list(".")
+  files.filter(file => file.name.ends_with(".journal")).map(file => file.stat.size)
 }

@@ -1,0 +1,39 @@
+// Adds encoded entries to a journal's files.
+
+import grants
+import ./layout { Position }
+import ./reading { Damaged }
+
+// The folder already has a file that's larger than the cap.
+pub data FileOverCap { file: layout.FileNumber, size: Int, cap: Size }
+
+FileOverCap is Shown {
+  fn text(self) -> LogLine {
+    "{layout.file_name(@file)} has {@size} bytes, which is over the cap of {@cap}"
+  }
+}
+
+pub fn check_file_sizes(folder: grants.Readable, cap: Size) {
+  for item in folder.list(".") {
+    if layout.file_number(item.name) is some(file) and item.stat.size > cap {
+      fail FileOverCap { file, size: item.stat.size, cap }
+    }
+  }
+}
+
+// Returns where the journal's last entry ends.
+pub fn find_end(folder: grants.Writable) -> Position {
+  file = reading.newest_file(folder.readable) else return Position { file: 1, offset: 0 }
+  scanned = reading.scan(folder.readable, Position { file, offset: 0 }, (_, _) => {})
+  if scanned.has_leftovers { fail Damaged { at: scanned.end } }
+  scanned.end
+}
+
+// Writes an entry's bytes and makes them durable.
+pub fn write_entry(folder: grants.Writable, at: Position, bytes: [u8]) {
+  // A file's name only has to be synced before its first entry.
+  folder.with_open(layout.file_name(at.file), durable: at.offset == 0, file => {
+    file.write_at(at.offset, bytes)
+    file.sync()
+  })
+}

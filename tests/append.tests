@@ -1,0 +1,91 @@
+import system { FakeDisk }
+import ../journal { Entry, FileOverCap, Position, TooLarge }
+import ./helpers { file_sizes, open, replayed, sized }
+
+with Fs, Disk, FileInfo, FileControl = FakeDisk.new()
+
+const a = sized("a", 40)
+const b = sized("b", 60)
+
+test "a file is filled exactly to the cap, and the next entry starts a new one" {
+  var audit = open(100)
+  expect audit.append(a) == Position { file: 1, offset: 0 }
+  expect audit.append(b) == Position { file: 1, offset: 40 }
+  expect file_sizes() == [100]
+  expect audit.append(a) == Position { file: 2, offset: 0 }
+  expect audit.append(sized("c", 61)) == Position { file: 3, offset: 0 }
+  expect file_sizes() == [100, 40, 61]
+
+  var actors = ""
+  audit.replay((entry, _) => actors.add(entry.actor))
+  expect actors == "abac"
+}
+
+test "an entry that's too large is refused with its size, and the disk isn't touched" {
+  var audit = open(100)
+  changes = Fs.changes_tried
+  expect audit.append(sized("large", 101)) fails TooLarge { size: 101, cap: 100 }
+  expect Fs.changes_tried == changes
+  expect audit.append(sized("largest", 100)) == Position { file: 1, offset: 0 }
+}
+
+test "an abandoned append doesn't touch the disk or cause a rollover" {
+  var audit = open(100)
+  _ = audit.append(a)
+  changes = Fs.changes_tried
+  audit.reserve(sized("large", 100)).abandon()
+  expect Fs.changes_tried == changes
+  expect audit.append(b) == Position { file: 1, offset: 40 }
+}
+
+test "entries are in the order of their commits" {
+  var audit = open(100)
+  first = audit.reserve(a)
+  second = audit.reserve(b) catch _ { panic("it fits") }
+  _ = audit.commit(second) catch _ { panic("the disk works") }
+  _ = audit.commit(first)
+  expect replayed() == [b, a]
+}
+
+test "a reservation from a journal with a larger cap can't break this one's" {
+  reservation = open(200).reserve(sized("large", 150))
+  var audit = open(100) catch _ { panic("the disk works") }
+  expect audit.commit(reservation) fails TooLarge { size: 150, cap: 100 }
+  expect file_sizes() == []
+}
+
+test "the cap can be changed, but not to less than a file already holds" {
+  var audit = open(100)
+  for entry in [a, b, a] { _ = audit.append(entry) }
+  expect open(99) fails FileOverCap { file: 1, size: 100, cap: 99 }
+  audit = open(200)
+  expect audit.append(sized("c", 160)) == Position { file: 2, offset: 40 }
+}
+
+type Step = commit(Entry) | abandon(Entry) | reopen
+type SmallCap = Int where 0 <= it <= 250
+
+test "the journal agrees with a plain list of files" (cap: SmallCap, steps: List<Step>) {
+  var audit = open(cap), sizes = List<Int>(), entries = List<Entry>()
+  for step in steps {
+    match step {
+      :commit(entry) => {
+        size = 36 + entry.actor.size + entry.change.size
+        if size > cap {
+          expect audit.append(entry) fails TooLarge(refusal) and refusal.size == size
+        } else {
+          if sizes.is_empty() or sizes[sizes.size - 1] + size > cap { sizes.push(0) }
+          expect audit.append(entry) == Position { file: sizes.size, offset: sizes[sizes.size - 1] }
+          sizes[sizes.size - 1] += size
+          entries.push(entry)
+        }
+      }
+      :abandon(entry) => if journal.encoded_size(entry) <= cap { audit.reserve(entry).abandon() }
+      :reopen => audit = open(cap)
+    }
+
+    expect file_sizes() == sizes
+  }
+
+  expect replayed() == entries
+}
