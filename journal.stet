@@ -32,14 +32,15 @@ pub fn encoded_size(entry: Entry) -> Size { encoding.encoded_size(entry) }
 // A journal that's open for appending. No file in its folder grows past `cap` bytes.
 pub unique type Journal { folder: grants.Writable, pub readonly cap: Size, end: Position }
 
-// Opens the journal in `folder`, and creates the folder if it's missing.
+// Opens the journal in `folder`, and creates the folder if it's missing. If a crash has left part
+// of an entry, that's removed.
 pub fn Journal.open(take folder: grants.Writable, cap: Size) -> Journal
     fails FileOverCap | Damaged | MissingFile | io.Error uses files {
   // With this limit, the folder itself would refuse a write that went past the cap.
   capped = folder.with_max_file_size(cap)
   capped.make_folders(".")
   writing.check_file_sizes(capped.readable, cap)
-  end = writing.find_end(capped)
+  end = writing.recover(capped)
   Journal { folder: capped, cap, end }
 }
 

@@ -4,6 +4,7 @@ import grants
 import io
 import ./encoding { Entry }
 import ./layout { FileNumber, Position }
+import ./leftovers
 
 // What's at this position isn't an entry, and isn't what an interrupted append leaves.
 pub data Damaged { at: Position }
@@ -39,11 +40,15 @@ pub fn replay<E>(folder: grants.Readable, from_file: FileNumber, visit: fn(Entry
 
   for file in from_file..=newest {
     scanned = scan(folder, Position { file, offset: 0 }, visit)
-    if scanned.has_leftovers { fail Damaged { at: scanned.end } }
+
+    // A writer only moves on from a file that has at least one entry, and nothing after its last.
+    is_complete = scanned.end.offset > 0 and not scanned.has_leftovers
+    if file < newest and not is_complete { fail Damaged { at: scanned.end } }
   }
 }
 
-// `end` is where a file's last whole entry ends, and `has_leftovers` says whether bytes follow it.
+// `end` is where a file's last whole entry ends, and `has_leftovers` says whether an unfinished
+// one follows it.
 pub data Scanned { end: Position, has_leftovers: Bool }
 
 // Passes `visit` each whole entry from `start` to the end of that file.
@@ -68,6 +73,7 @@ pub fn scan<E>(
     }
 
     if bytes.size < wanted {
+      if not leftovers.is_unfinished_entry(rest, at.offset) { fail Damaged { at } }
       return Scanned { end: at, has_leftovers: not rest.is_empty() }
     }
 

@@ -2,7 +2,7 @@
 
 import grants
 import ./layout { Position }
-import ./reading { Damaged }
+import ./reading
 
 // The folder already has a file that's larger than the cap.
 pub data FileOverCap { file: layout.FileNumber, size: Int, cap: Size }
@@ -21,12 +21,25 @@ pub fn check_file_sizes(folder: grants.Readable, cap: Size) {
   }
 }
 
-// Returns where the journal's last entry ends.
-pub fn find_end(folder: grants.Writable) -> Position {
+// Removes what an interrupted append has left, and returns where the journal's last entry ends.
+pub fn recover(folder: grants.Writable) -> Position {
   file = reading.newest_file(folder.readable) else return Position { file: 1, offset: 0 }
   scanned = reading.scan(folder.readable, Position { file, offset: 0 }, (_, _) => {})
-  if scanned.has_leftovers { fail Damaged { at: scanned.end } }
+  if scanned.has_leftovers {
+    folder.with_open(
+      layout.file_name(file),
+      durable: false,
+      newest => cut(newest, scanned.end.offset),
+    )
+  }
+
   scanned.end
+}
+
+// Without the sync, a power cut could bring the bytes back, and mix them with the next entry's.
+fn cut(file: grants.File, size: Size) {
+  file.resize(size)
+  file.sync()
 }
 
 // Writes an entry's bytes and makes them durable.

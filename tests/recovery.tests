@@ -1,0 +1,89 @@
+import system { FakeDisk }
+import ../internal/encoding { encode }
+import ../journal { Damaged, Position }
+import ./helpers { file_sizes, open, replayed, sized }
+
+with Fs, Disk, FileInfo, FileControl = FakeDisk.new()
+
+const first_file = "00000001.journal"
+const a = sized("a", 40)
+const b = sized("b", 60)
+
+fn zeroed(take bytes: List<u8>, from: Size, to: Size) -> List<u8> {
+  for edit byte in bytes[from..min(to, bytes.size)] { byte = 0 }
+  bytes
+}
+
+// Expects a replay and an open to report the damage, and to leave the file as it is.
+fn expect_damage(bytes: [u8], offset: Size) {
+  Fs.write_file(first_file, bytes)
+  expect replayed() fails Damaged { at: Position { file: 1, offset } }
+  expect open(4000) fails Damaged { at: Position { file: 1, offset } }
+  expect Fs.files[first_file] == bytes
+}
+
+test "an entry that a crash cut short is skipped by a reader, and removed by the next writer" {
+  Fs.write_file(first_file, encode(a) + encode(b)[..each(0..60)])
+  expect replayed() == [a]
+
+  var audit = open(100)
+  expect file_sizes() == [40]
+  _ = audit.append(a)
+  expect replayed() == [a, a]
+}
+
+test "so is an entry that has lost a sector, wherever its header lies" {
+  kept = sized("kept", each(40, 480, 481, 508, 511, 512))
+  sector = each(0, 512, 1024, 1536)
+  if sector + 512 <= journal.encoded_size(kept) { return }
+
+  bytes = encode(kept) + encode(sized("torn", 1600))
+  Fs.write_file(first_file, zeroed(bytes, max(sector, journal.encoded_size(kept)), sector + 512))
+  expect replayed() == [kept]
+  _ = open(4000)
+  expect Fs.files[first_file] == encode(kept)
+}
+
+test "a changed byte isn't taken for a crash, even in the last entry" {
+  kept_size = each(40, 511)
+  var bytes = encode(sized("kept", kept_size)) + encode(b)
+  bytes[kept_size + each(0..60)] ^= 1
+  expect_damage(bytes, kept_size)
+}
+
+test "a lost sector is damage if another entry was begun after it" {
+  bytes = encode(sized("first", 512)) + encode(sized("second", 1024)) + encode(a)
+  (from, to) = each((512, 1024), (1024, 1536), (1024, 2048))
+  expect_damage(zeroed(bytes, from, to), 512)
+}
+
+test "a file of something else is damage" {
+  expect_damage("This text is long enough to have held an entry's header.", 0)
+}
+
+test "only the newest file may be empty or end in an unfinished entry" {
+  Fs.write_file("00000002.journal", encode(a))
+  Fs.write_file(first_file, encode(a) + encode(b)[..59])
+  expect replayed() fails Damaged { at: Position { file: 1, offset: 40 } }
+  Fs.write_file(first_file, [])
+  expect replayed() fails Damaged { at: Position { file: 1, offset: 0 } }
+}
+
+test "wherever the power fails, committed entries are kept and the journal can go on" {
+  entries = [sized("a", 700), sized("b", 1300), sized("c", 1500)]
+  var audit = open(2000), committed = 0
+  Fs.power_loss_after = each(0..20)
+  for entry in entries {
+    _ = audit.append(entry) catch _ { break }
+    committed += 1
+  }
+
+  Disk.restart(each(0..12))
+  kept = replayed()
+  expect kept == entries.first_items(committed) or kept == entries.first_items(committed + 1)
+
+  audit = open(2000)
+  _ = audit.append(a)
+  expect replayed() == kept + [a]
+  expect file_sizes().sum() == kept.sum(entry => journal.encoded_size(entry)) + 40
+}
