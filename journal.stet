@@ -30,6 +30,9 @@ pub type MissingFile = reading.MissingFile
 pub fn encoded_size(entry: Entry) -> Size { encoding.encoded_size(entry) }
 
 // A journal that's open for appending. No file in its folder grows past `cap` bytes.
+//
+// Several tasks or programs may each open the same folder. They take turns, and an open or a commit
+// that meets another's turn fails at once with an `io.Error` whose reason is `:busy`.
 pub unique type Journal { folder: grants.Writable, pub readonly cap: Size, end: Position }
 
 // Opens the journal in `folder`, and creates the folder if it's missing. If a crash has left part
@@ -40,7 +43,7 @@ pub fn Journal.open(take folder: grants.Writable, cap: Size) -> Journal
   capped = folder.with_max_file_size(cap)
   capped.make_folders(".")
   writing.check_file_sizes(capped.readable, cap)
-  end = writing.recover(capped)
+  end = writing.in_turn(capped, () => writing.recover(capped))
   Journal { folder: capped, cap, end }
 }
 
@@ -59,10 +62,14 @@ pub fn Journal.reserve(self, entry: Entry) -> Reservation fails TooLarge {
 // Writes the entry after all that were committed before it, and returns its position once it's
 // safely on disk.
 pub fn Journal.commit(edit self, take reservation: Reservation) -> Position
-    fails TooLarge | OutOfFileNumbers | io.Error uses files {
+    fails TooLarge | OutOfFileNumbers | Damaged | MissingFile | io.Error uses files {
   Reservation { bytes } = take reservation
-  at = layout.place(@end, bytes.size, @cap)
-  writing.write_entry(@folder, at, bytes)
+  at = writing.in_turn(@folder, () => {
+    start = layout.place(writing.catch_up(@folder, @end), bytes.size, @cap)
+    writing.write_entry(@folder, start, bytes)
+    start
+  })
+
   @end = Position { file: at.file, offset: at.offset + bytes.size }
   at
 }
@@ -72,7 +79,7 @@ pub fn Reservation.abandon(take self) { Reservation { .. } = take self }
 
 // Reserves an entry and commits it.
 pub fn Journal.append(edit self, entry: Entry) -> Position
-    fails TooLarge | OutOfFileNumbers | io.Error uses files {
+    fails TooLarge | OutOfFileNumbers | Damaged | MissingFile | io.Error uses files {
   @commit(@reserve(entry))
 }
 

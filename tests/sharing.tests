@@ -1,0 +1,96 @@
+import grants
+import io
+import system { FakeDisk }
+import tasks
+import ../internal/encoding { encode }
+import ../internal/writing
+import ../journal { Damaged, Entry, MissingFile, Position }
+import ./helpers { file_sizes, open, replayed, sized }
+
+with Fs, Disk, FileInfo, FileControl = FakeDisk.new()
+
+const a = sized("a", 40)
+const b = sized("b", 60)
+
+test "a writer carries on after the entries and the rollovers of another" {
+  var one = open(100), other = open(100)
+  expect one.append(a) == Position { file: 1, offset: 0 }
+  expect other.append(a) == Position { file: 1, offset: 40 }
+  expect one.append(b) == Position { file: 2, offset: 0 }
+  expect one.append(b) == Position { file: 3, offset: 0 }
+  expect other.append(a) == Position { file: 3, offset: 60 }
+  expect replayed() == [a, a, b, b, a]
+}
+
+test "a writer removes what another left when it crashed, even if it then rolls over" {
+  var audit = open(100)
+  _ = audit.append(a)
+  Fs.write_file("00000001.journal", encode(a) + encode(b)[..50])
+  _ = audit.append(sized("large", 100))
+  expect file_sizes() == [40, 100]
+}
+
+test "during another's turn, a writer is refused and a reader isn't" {
+  var audit = open(100)
+  _ = audit.append(a)
+  writing.in_turn(grants.fake_folder(), () => {
+    expect audit.append(b) fails io.Error { reason: :busy, .. }
+    expect open(100) fails io.Error { reason: :busy, .. }
+    expect replayed() == [a]
+  })
+
+  expect audit.append(b) == Position { file: 1, offset: 40 }
+}
+
+test "the oldest files may be archived while writers are open" {
+  var one = open(100), other = open(100)
+  _ = one.append(b)
+  for _ in 0..2 { _ = other.append(b) }
+  for name in ["00000001.journal", "00000002.journal"] { grants.fake_folder().remove(name) }
+  expect one.append(a) == Position { file: 3, offset: 60 }
+  expect replayed(from_file: 3) == [b, a]
+}
+
+test "a writer notices if its newest file has been cut or removed" {
+  var audit = open(100)
+  for entry in [b, b, a] { _ = audit.append(entry) }
+  Fs.write_file("00000002.journal", encode(b))
+  expect audit.append(a) fails Damaged { at: Position { file: 2, offset: 60 } }
+  grants.fake_folder().remove("00000002.journal")
+  expect audit.append(a) fails MissingFile { file: 2 }
+  expect file_sizes() == [60]
+}
+
+fn append_when_free(entry: Entry) {
+  loop {
+    var audit = open(100) catch io.Error { reason: :busy, .. } {
+      _ = tasks.sleep(1ms)
+      continue
+    }
+
+    loop {
+      _ = audit.append(entry) catch io.Error { reason: :busy, .. } {
+        _ = tasks.sleep(1ms)
+        continue
+      }
+
+      return
+    }
+  }
+}
+
+test "writers and a reader that run at the same time lose and repeat nothing" {
+  entries = [sized("a", 40), sized("b", 50), sized("c", 60)]
+  (_, seen) = simulate(
+    only: [],
+    () => tasks.all(
+      () => tasks.map(entries, entry => for _ in 0..2 { append_when_free(entry) }),
+      () => List.filled_by(3, _ => replayed()),
+    ),
+  )
+
+  all = replayed()
+  expect all.sorted_by(entry => entry.time) == entries.flat_map(entry => [entry, entry])
+  expect seen.all(part => part == all.first_items(part.size))
+  expect file_sizes().all(size => size <= 100)
+}
