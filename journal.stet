@@ -21,6 +21,7 @@ pub type FileNumber = layout.FileNumber
 pub type Position = layout.Position
 
 pub type TooLarge = layout.TooLarge
+pub type InDoubt = writing.InDoubt
 pub type OutOfFileNumbers = layout.OutOfFileNumbers
 pub type FileOverCap = writing.FileOverCap
 pub type Damaged = reading.Damaged
@@ -60,9 +61,9 @@ pub fn Journal.reserve(self, entry: Entry) -> Reservation fails TooLarge {
 }
 
 // Writes the entry after all that were committed before it, and returns its position once it's
-// safely on disk.
+// safely on disk. Any failure but `InDoubt` abandons the append, and leaves none of it on disk.
 pub fn Journal.commit(edit self, take reservation: Reservation) -> Position
-    fails TooLarge | OutOfFileNumbers | Damaged | MissingFile | io.Error uses files {
+    fails TooLarge | InDoubt | OutOfFileNumbers | Damaged | MissingFile | io.Error uses files {
   Reservation { bytes } = take reservation
   at = writing.in_turn(@folder, () => {
     start = layout.place(writing.catch_up(@folder, @end), bytes.size, @cap)
@@ -79,7 +80,7 @@ pub fn Reservation.abandon(take self) { Reservation { .. } = take self }
 
 // Reserves an entry and commits it.
 pub fn Journal.append(edit self, entry: Entry) -> Position
-    fails TooLarge | OutOfFileNumbers | Damaged | MissingFile | io.Error uses files {
+    fails TooLarge | InDoubt | OutOfFileNumbers | Damaged | MissingFile | io.Error uses files {
   @commit(@reserve(entry))
 }
 

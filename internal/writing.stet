@@ -14,6 +14,14 @@ FileOverCap is Shown {
   }
 }
 
+// A write failed with `cause`, and so did taking it back. The entry is treated as after a crash:
+// the next open or commit keeps it if it's whole, and otherwise removes it.
+pub data InDoubt { cause: io.Error }
+
+InDoubt is Shown {
+  fn text(self) -> LogLine { "the entry may or may not be in the journal: {@cause}" }
+}
+
 pub fn check_file_sizes(folder: grants.Readable, cap: Size) {
   for item in folder.list(".") {
     if layout.file_number(item.name) is some(file) and item.stat.size > cap {
@@ -28,7 +36,7 @@ const lock_name = "journal.lock"
 // held for a turn, since a folder with a size limit doesn't let a package keep a file open.
 pub fn in_turn<T: Owned, E>(folder: grants.Writable, work: fn() -> T fails E | io.Error) -> T
     fails E | io.Error {
-  folder.with_open(lock_name, durable: false, lock => {
+  with_file(folder, lock_name, durable: false, lock => {
     lock.lock(:exclusive)
     work()
   })
@@ -60,24 +68,50 @@ pub fn catch_up(folder: grants.Writable, known: Position) -> Position {
 
 fn recover_from(folder: grants.Writable, start: Position) -> Position {
   Scanned { end, has_leftovers } = reading.scan(folder.readable, start, (_, _) => {})
-  if has_leftovers {
-    folder.with_open(layout.file_name(end.file), durable: false, file => cut(file, end.offset))
-  }
-
+  if has_leftovers { cut(folder, end) }
   end
 }
 
-// Without the sync, a power cut could bring the bytes back, and mix them with the next entry's.
-fn cut(file: grants.File, size: Size) {
-  file.resize(size)
-  file.sync()
-}
-
-// Writes an entry's bytes and makes them durable.
-pub fn write_entry(folder: grants.Writable, at: Position, bytes: [u8]) {
-  // A file's name only has to be synced before its first entry.
-  folder.with_open(layout.file_name(at.file), durable: at.offset == 0, file => {
-    file.write_at(at.offset, bytes)
+// Removes whatever follows `end` in its file. Without the sync, a power cut could bring those bytes
+// back, and mix them with the next entry's.
+fn cut(folder: grants.Writable, end: Position) {
+  with_file(folder, layout.file_name(end.file), durable: false, file => {
+    file.resize(end.offset)
     file.sync()
   })
+}
+
+// Writes an entry's bytes and makes them durable, or else takes back whatever it wrote.
+pub fn write_entry(folder: grants.Writable, at: Position, bytes: [u8]) {
+  var has_begun = false
+
+  // A file's name only has to be synced before its first entry.
+  with_file(folder, layout.file_name(at.file), durable: at.offset == 0, file => {
+    has_begun = true
+    file.write_at(at.offset, bytes)
+    file.sync()
+  }) catch cause {
+    // This opens the file again, because a handle whose sync has failed refuses every change.
+    if has_begun {
+      as_cleanup(() => cut(folder, at)) catch _ { fail InDoubt { cause } }
+    }
+
+    fail cause
+  }
+}
+
+// Like `with_open`, but a failure to close the file doesn't undo the success of `work`. Whatever
+// matters has been synced by then, and a failure would tell the caller that it wasn't written.
+fn with_file<T: Owned, E>(
+  folder: grants.Writable,
+  name: Str,
+  durable: Bool,
+  work: fn(grants.File) -> T fails E | io.Error,
+) -> T fails E | io.Error {
+  var outcome: T? = none
+  folder.with_open(name, durable, file => { outcome = work(file) }) catch io.Error(e) {
+    if outcome is none { fail e }
+  }
+
+  outcome else panic("`with_open` only returns after it has called its function")
 }

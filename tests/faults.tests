@@ -1,0 +1,97 @@
+import io
+import sim
+import system { FakeDisk, FakeLog }
+import tasks
+import ../internal/encoding { encode }
+import ../journal { Entry, InDoubt, Journal }
+import ./helpers { file_sizes, open, replayed, sized }
+
+with Fs, Disk, FileInfo, FileControl = FakeDisk.new(), Log = FakeLog.new()
+
+const first = sized("first", 700)
+const last = sized("last", 40)
+
+type Outcome = committed | abandoned | in_doubt
+
+fn try_append(edit audit: Journal, entry: Entry) -> Outcome {
+  _ = audit.append(entry) catch e {
+    return if e is InDoubt(_) { :in_doubt } else { :abandoned }
+  }
+
+  :committed
+}
+
+fn stored_bytes() -> Int { Fs.files.values().sum(bytes => bytes.size) }
+
+test "a full disk leaves nothing of the entry, and the journal works once there's room" {
+  var audit = open(2000)
+  _ = audit.append(first)
+  entry = sized("entry", each(1300, 1301))
+  Fs.free_bytes = 100
+  expect audit.append(entry) fails io.Error { reason: :full, .. }
+  expect stored_bytes() == 700
+
+  Fs.free_bytes = 1_000_000
+  _ = audit.append(entry)
+  expect replayed() == [first, entry]
+}
+
+test "whichever call of a commit fails, the entry is on disk exactly if it was committed" {
+  var audit = open(2000)
+  _ = audit.append(first)
+  entry = sized("entry", each(1300, 1301))
+  Fs.failing_calls = [each(0..40)]
+  outcome = try_append(edit audit, entry)
+  Fs.failing_calls = []
+
+  expected: List<Entry> = if outcome is :committed { [first, entry] } else { [first] }
+  expect outcome is not :in_doubt
+  expect file_sizes().sum() == expected.sum(kept => journal.encoded_size(kept))
+  Disk.restart(each(0..3))
+  expect replayed() == expected
+}
+
+test "a file that fails to close doesn't make a committed entry look abandoned" {
+  var audit = open(2000)
+  _ = audit.append(first)
+  for _ in 0..2 { Disk.close.answer_next(:failed(:other)) }
+  expect try_append(edit audit, last) == :committed
+  expect replayed() == [first, last]
+}
+
+test "a commit that runs out of time while it syncs leaves nothing" {
+  var audit = open(2000)
+  _ = audit.append(first)
+  outcome = simulate(replay: "slow(Disk.sync_yielding, 1, 500ms)", () => {
+    tasks.limit_waits(100ms, () => try_append(edit audit, last))
+  })
+
+  expect outcome == :abandoned
+  expect stored_bytes() == 700
+}
+
+test "a write that can't be taken back is in doubt, until the next commit settles it" {
+  var audit = open(2000)
+  _ = audit.append(first)
+  Fs.failing_changes = [each(0..4), 0]
+  entry = sized("entry", 900)
+  outcome = try_append(edit audit, entry)
+  Fs.failing_changes = []
+
+  _ = audit.append(last)
+  kept = replayed()
+  expect match outcome {
+    :committed => kept == [first, entry, last]
+    :abandoned => kept == [first, last]
+    :in_doubt => kept == [first, entry, last] or kept == [first, last]
+  }
+
+  expect stored_bytes() == kept.sum(each_entry => journal.encoded_size(each_entry))
+}
+
+test "a sync that fails twice is reported as in doubt" {
+  var audit = open(2000)
+  _ = audit.append(first)
+  Fs.failing_syncs = 2
+  expect audit.append(last) fails InDoubt { .. }
+}
