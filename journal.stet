@@ -44,7 +44,7 @@ pub fn Journal.open(take folder: grants.Writable, cap: Size) -> Journal
   capped = folder.with_max_file_size(cap)
   capped.make_folders(".")
   writing.check_file_sizes(capped.readable, cap)
-  end = writing.in_turn(capped, () => writing.recover(capped))
+  end = writing.in_turn(capped, turn => turn.recover())
   Journal { folder: capped, cap, end }
 }
 
@@ -65,9 +65,9 @@ pub fn Journal.reserve(self, entry: Entry) -> Reservation fails TooLarge {
 pub fn Journal.commit(edit self, take reservation: Reservation) -> Position
     fails TooLarge | InDoubt | OutOfFileNumbers | Damaged | MissingFile | io.Error uses files {
   Reservation { bytes } = take reservation
-  at = writing.in_turn(@folder, () => {
-    start = layout.place(writing.catch_up(@folder, @end), bytes.size, @cap)
-    writing.write_entry(@folder, start, bytes)
+  at = writing.in_turn(@folder, turn => {
+    start = layout.place(turn.catch_up(@end), bytes.size, @cap)
+    turn.write_entry(start, bytes)
     start
   })
 

@@ -32,72 +32,102 @@ pub fn check_file_sizes(folder: grants.Readable, cap: Size) {
 
 const lock_name = "journal.lock"
 
+// One writer's sole use of the folder.
+//
+// The lock file is empty, except that it's marked with one byte while the newest file may have
+// changes that aren't on the disk. A turn that finds the mark follows one that was interrupted.
+// The mark needn't be synced, since whatever can be read after a power cut is on the disk.
+pub type Turn { folder: read grants.Writable, lock: read grants.File }
+
 // Calls `work` while no other writer can, or fails with `:busy` if one is at work. The lock is only
 // held for a turn, since a folder with a size limit doesn't let a package keep a file open.
-pub fn in_turn<T: Owned, E>(folder: grants.Writable, work: fn() -> T fails E | io.Error) -> T
+pub fn in_turn<T: Owned, E>(folder: grants.Writable, work: fn(Turn) -> T fails E | io.Error) -> T
     fails E | io.Error {
   with_file(folder, lock_name, durable: false, lock => {
     lock.lock(:exclusive)
-    work()
+    work(Turn { folder, lock })
   })
 }
 
-// Removes what an interrupted append has left, and returns where the journal's last entry ends.
-pub fn recover(folder: grants.Writable) -> Position {
-  file = reading.newest_file(folder.readable) else return Position { file: 1, offset: 0 }
-  recover_from(folder, Position { file, offset: 0 })
+fn Turn.is_marked(self) -> Bool { @lock.size() > 0 }
+fn Turn.mark(self) { @lock.resize(1) }
+
+// A failure here isn't the append's, and a mark that stays only costs a needless repair.
+fn Turn.unmark(self) {
+  as_cleanup(() => @lock.resize(0)) catch _ {}
+}
+
+// Settles any append that was interrupted, and returns where the journal's last entry ends.
+pub fn Turn.recover(self) -> Position {
+  file = reading.newest_file(@folder.readable) else return Position { file: 1, offset: 0 }
+  @recover_from(Position { file, offset: 0 })
 }
 
 // Does the same for a writer whose last turn ended at `known`, without reading what it has seen.
-pub fn catch_up(folder: grants.Writable, known: Position) -> Position {
-  stat = folder.readable.stat(layout.file_name(known.file))
+pub fn Turn.catch_up(self, known: Position) -> Position {
+  stat = @folder.readable.stat(layout.file_name(known.file))
   has_rolled_over =
-    known.file.checked_add(1) is some(next) and folder.readable.exists(layout.file_name(next))
+    known.file.checked_add(1) is some(next) and @folder.readable.exists(layout.file_name(next))
 
   if stat is some(newest) and not has_rolled_over {
-    if newest.size == known.offset { return known }
-    if newest.size > known.offset { return recover_from(folder, known) }
+    if newest.size == known.offset and not @is_marked() { return known }
+    if newest.size >= known.offset { return @recover_from(known) }
     fail Damaged { at: Position { file: known.file, offset: Size(newest.size) } }
   }
 
   // Older files may have been archived, but the journal never goes backward.
-  end = recover(folder)
+  end = @recover()
   if (end.file, end.offset) < (known.file, known.offset) { fail MissingFile { file: known.file } }
   end
 }
 
-fn recover_from(folder: grants.Writable, start: Position) -> Position {
-  Scanned { end, has_leftovers } = reading.scan(folder.readable, start, (_, _) => {})
-  if has_leftovers { cut(folder, end) }
+fn Turn.recover_from(self, start: Position) -> Position {
+  Scanned { end, has_leftovers } = reading.scan(@folder.readable, start, (_, _) => {})
+  if has_leftovers or @is_marked() { @repair(end) }
   end
+}
+
+// Leaves the newest file with just its whole entries, and all of those on the disk.
+fn Turn.repair(self, end: Position) {
+  @mark()
+  @cut(end)
+
+  // Bytes whose sync failed still read back, but no later sync saves them. Only a copy does.
+  name = layout.file_name(end.file)
+  @folder.save_with(name, add => @folder.readable.read_with(name, bytes => add(bytes)))
+  @unmark()
 }
 
 // Removes whatever follows `end` in its file. Without the sync, a power cut could bring those bytes
 // back, and mix them with the next entry's.
-fn cut(folder: grants.Writable, end: Position) {
-  with_file(folder, layout.file_name(end.file), durable: false, file => {
+fn Turn.cut(self, end: Position) {
+  with_file(@folder, layout.file_name(end.file), durable: false, file => {
     file.resize(end.offset)
     file.sync()
   })
 }
 
 // Writes an entry's bytes and makes them durable, or else takes back whatever it wrote.
-pub fn write_entry(folder: grants.Writable, at: Position, bytes: [u8]) {
+pub fn Turn.write_entry(self, at: Position, bytes: [u8]) {
   var has_begun = false
 
   // A file's name only has to be synced before its first entry.
-  with_file(folder, layout.file_name(at.file), durable: at.offset == 0, file => {
+  with_file(@folder, layout.file_name(at.file), durable: at.offset == 0, file => {
+    @mark()
     has_begun = true
     file.write_at(at.offset, bytes)
     file.sync()
   }) catch cause {
     // This opens the file again, because a handle whose sync has failed refuses every change.
     if has_begun {
-      as_cleanup(() => cut(folder, at)) catch _ { fail InDoubt { cause } }
+      as_cleanup(() => @cut(at)) catch _ { fail InDoubt { cause } }
     }
 
+    @unmark()
     fail cause
   }
+
+  @unmark()
 }
 
 // Like `with_open`, but a failure to close the file doesn't undo the success of `work`. Whatever

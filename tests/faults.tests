@@ -2,7 +2,6 @@ import io
 import sim
 import system { FakeDisk, FakeLog }
 import tasks
-import ../internal/encoding { encode }
 import ../journal { Entry, InDoubt, Journal }
 import ./helpers { file_sizes, open, replayed, sized }
 
@@ -94,4 +93,66 @@ test "a sync that fails twice is reported as in doubt" {
   _ = audit.append(first)
   Fs.failing_syncs = 2
   expect audit.append(last) fails InDoubt { .. }
+}
+
+test "entries that follow one in doubt survive a power cut" {
+  var audit = open(8000)
+  _ = audit.append(first)
+
+  // The bytes of this entry read back, but a later sync would never save them.
+  doubtful = sized("doubtful", 5000)
+  Fs.failing_syncs = 1
+  Fs.failing_changes = [each(0..6), 0]
+  _ = try_append(edit audit, doubtful)
+  (Fs.failing_syncs, Fs.failing_changes) = (0, [])
+
+  if each(false, true) { audit = open(8000) }
+  _ = audit.append(last)
+  kept = replayed()
+  Disk.restart(each(0..3))
+  expect replayed() == kept
+}
+
+test "an entry that a killed writer never synced isn't lost once another follows it" {
+  var audit = open(2000)
+  _ = audit.append(first)
+  Fs.snapshot_at = each(0..6)
+  _ = audit.append(sized("unsynced", 1300))
+
+  with Fs, Disk, FileInfo, FileControl = Fs.at_snapshot() {
+    var next = open(2000)
+    _ = next.append(sized("rolls over", 2000))
+    kept = replayed()
+    Disk.restart(each(0..4))
+    expect replayed() == kept
+  }
+}
+
+test "through crashes, disk errors and a power cut, every answer that a writer got stays true" {
+  simulate(() => sim.with_crashes(() => {
+    var audit = open(2000) catch _ { return }
+    for size in [700, 1300, 900] {
+      // The log outlives a crash, so its size gives each attempt a label of its own.
+      label = "{Log.lines.size}"
+      Log.line("started")
+      outcome = try_append(edit audit, sized(label, size))
+      Log.line("{outcome} {Log.lines.size - 1}")
+    }
+  }))
+
+  Disk.restart(Sim.below(9))
+  var audit = open(2000)
+  _ = audit.append(last)
+
+  kept = replayed()
+  labels = kept.filter_map(entry => entry.actor.to_int())
+  expect kept.last() == last and labels.size == kept.size - 1
+  expect labels.is_sorted() and Set.of(labels).size == labels.size
+  for label in 0..Log.lines.size {
+    if Log.lines.has("committed {label}") { expect labels.has(label) }
+    if Log.lines.has("abandoned {label}") { expect not labels.has(label) }
+  }
+
+  expect file_sizes().all(size => size <= 2000)
+  expect file_sizes().sum() == kept.sum(entry => journal.encoded_size(entry))
 }

@@ -33,7 +33,7 @@ test "a writer removes what another left when it crashed, even if it then rolls 
 test "during another's turn, a writer is refused and a reader isn't" {
   var audit = open(100)
   _ = audit.append(a)
-  writing.in_turn(grants.fake_folder(), () => {
+  writing.in_turn(grants.fake_folder(), _ => {
     expect audit.append(b) fails io.Error { reason: :busy, .. }
     expect open(100) fails io.Error { reason: :busy, .. }
     expect replayed() == [a]
