@@ -23,6 +23,7 @@ pub type Position = layout.Position
 pub type TooLarge = layout.TooLarge
 pub type InDoubt = writing.InDoubt
 pub type OutOfFileNumbers = layout.OutOfFileNumbers
+pub type CapOverFolderLimit = writing.CapOverFolderLimit
 pub type FileOverCap = writing.FileOverCap
 pub type Damaged = reading.Damaged
 pub type MissingFile = reading.MissingFile
@@ -39,12 +40,16 @@ pub unique type Journal { folder: grants.Writable, pub readonly cap: Size, end: 
 // Opens the journal in `folder`, and creates the folder if it's missing. If a crash has left part
 // of an entry, that's removed.
 pub fn Journal.open(take folder: grants.Writable, cap: Size) -> Journal
-    fails FileOverCap | Damaged | MissingFile | io.Error uses files {
+    fails CapOverFolderLimit | FileOverCap | Damaged | MissingFile | io.Error uses files {
   // With this limit, the folder itself would refuse a write that went past the cap.
   capped = folder.with_max_file_size(cap)
   capped.make_folders(".")
   writing.check_file_sizes(capped.readable, cap)
-  end = writing.in_turn(capped, turn => turn.recover())
+  end = writing.in_turn(capped, turn => {
+    turn.check_folder_limit(cap)
+    turn.recover()
+  })
+
   Journal { folder: capped, cap, end }
 }
 

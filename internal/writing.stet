@@ -14,6 +14,15 @@ FileOverCap is Shown {
   }
 }
 
+// The folder's own limit on a file's size is lower than the cap.
+pub data CapOverFolderLimit { cap: Size }
+
+CapOverFolderLimit is Shown {
+  fn text(self) -> LogLine {
+    "the folder doesn't allow files as large as the cap of {@cap} bytes"
+  }
+}
+
 // A write failed with `cause`, and so did taking it back. The entry is treated as after a crash:
 // the next open or commit keeps it if it's whole, and otherwise removes it.
 pub data InDoubt { cause: io.Error }
@@ -55,6 +64,15 @@ fn Turn.mark(self) { @lock.resize(1) }
 // A failure here isn't the append's, and a mark that stays only costs a needless repair.
 fn Turn.unmark(self) {
   as_cleanup(() => @lock.resize(0)) catch _ {}
+}
+
+// A lower limit would otherwise go unnoticed until a file reached it, and then stop every append.
+// A folder doesn't tell its limit, but it applies it even to a write of no bytes.
+pub fn Turn.check_folder_limit(self, cap: Size) {
+  @lock.write_at(cap, []) catch e {
+    if e.reason is :too_large { fail CapOverFolderLimit { cap } }
+    fail e
+  }
 }
 
 // Settles any append that was interrupted, and returns where the journal's last entry ends.

@@ -1,5 +1,6 @@
+import grants
 import system { FakeDisk }
-import ../journal { Entry, FileOverCap, Position, TooLarge }
+import ../journal { CapOverFolderLimit, Entry, FileOverCap, Journal, Position, TooLarge }
 import ./helpers { file_sizes, open, replayed, sized }
 
 with Fs, Disk, FileInfo, FileControl = FakeDisk.new()
@@ -60,6 +61,16 @@ test "the cap can be changed, but not to less than a file already holds" {
   expect open(99) fails FileOverCap { file: 1, size: 100, cap: 99 }
   audit = open(200)
   expect audit.append(sized("c", 160)) == Position { file: 2, offset: 40 }
+}
+
+test "the cap may be lower than the folder's limit, but not higher" {
+  expect Journal.open(grants.fake_folder().with_max_file_size(99), 100) fails CapOverFolderLimit {
+    cap: 100,
+  }
+
+  expect Journal.open(grants.fake_folder().with_max_file_size(101), 100) succeeds
+  expect Journal.open(grants.fake_folder(), each(0, 1 << 56)) succeeds
+  expect Fs.files.values().all(bytes => bytes.is_empty())
 }
 
 type Step = commit(Entry) | abandon(Entry) | reopen
