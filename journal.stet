@@ -59,7 +59,14 @@ pub unique type Reservation { bytes: List<u8> } must finish
 
 // Starts an append, or refuses an entry that no file has room for. Reserve an action's entry before
 // you act, so that you never do something that's too large to record.
-pub fn Journal.reserve(self, entry: Entry) -> Reservation fails TooLarge {
+pub fn Journal.reserve(self, entry: Entry) -> Reservation fails TooLarge uses nothing {
+  spec bytes = encoding.encoding(entry)
+  claim if bytes.size > @cap {
+    fails TooLarge(refusal) and refusal.size == bytes.size and refusal.cap == @cap
+  } else {
+    succeeds and result.bytes == bytes
+  }
+
   size = encoded_size(entry)
   if size > @cap { fail TooLarge { size, cap: @cap } }
   Reservation { bytes: encoding.encode(entry) }
@@ -69,6 +76,21 @@ pub fn Journal.reserve(self, entry: Entry) -> Reservation fails TooLarge {
 // safely on disk. Any failure but `InDoubt` abandons the append, and leaves none of it on disk.
 pub fn Journal.commit(edit self, take reservation: Reservation) -> Position
     fails TooLarge | InDoubt | OutOfFileNumbers | Damaged | MissingFile | io.Error uses files {
+  // There's at most one write, which has the whole entry and ends within the cap.
+  claim grants.File.write_at.calls.size <= 1
+  claim before grants.File.write_at(_, offset, data) {
+    data == old reservation.bytes and offset + data.size <= old @cap
+  }
+
+  // Success means that the write was made at the position that's returned, and then synced.
+  claim if succeeds {
+    last grants.File.write_at(_, offset, _) returned _ and offset == result.offset
+  }
+
+  claim if succeeds {
+    after grants.File.write_at(_, _, _) returned _ { grants.File.sync returned _ }
+  }
+
   Reservation { bytes } = take reservation
   at = writing.in_turn(@folder, turn => {
     start = layout.place(turn.catch_up(@end), bytes.size, @cap)
@@ -81,11 +103,19 @@ pub fn Journal.commit(edit self, take reservation: Reservation) -> Position
 }
 
 // Gives up an append, of which nothing has been written.
-pub fn Reservation.abandon(take self) { Reservation { .. } = take self }
+pub fn Reservation.abandon(take self) uses nothing { Reservation { .. } = take self }
 
 // Reserves an entry and commits it.
 pub fn Journal.append(edit self, entry: Entry) -> Position
     fails TooLarge | InDoubt | OutOfFileNumbers | Damaged | MissingFile | io.Error uses files {
+  spec bytes = encoding.encoding(entry)
+  claim before grants.File.write_at(_, _, data) { data == bytes }
+  claim if bytes.size > old @cap {
+    (fails TooLarge(refusal) and refusal.size == bytes.size) and Journal.commit never called
+  }
+
+  claim never uses files except [Journal.commit]
+
   @commit(@reserve(entry))
 }
 
