@@ -1,0 +1,49 @@
+// Runs the journal on the real disk, with many small entries and with two that each fill 64 MiB.
+import grants
+import io
+import journal { CapOverFolderLimit, Entry, Journal }
+
+fn numbered(number: Int, change_size: Size) -> Entry {
+  Entry { actor: number.zero_pad(4), change: "x".repeat(change_size), time: Moment.from_ms(number) }
+}
+
+// Appends `count` entries of `size` bytes, and expects each file to hold as many as fit.
+fn fill_and_replay(folder: Path, cap: Size, count: Size, size: Size) {
+  var audit = Journal.open(grants.writable(folder).with_max_file_size(cap), cap)
+  for number in 0..count { _ = audit.append(numbered(number, size - 40)) }
+
+  // Opening it again reads the newest file.
+  _ = Journal.open(grants.writable(folder), cap)
+
+  var seen = 0
+  per_file = cap / size
+  journal.replay(grants.readable(folder), (entry, at) => {
+    if entry != numbered(seen, size - 40) { panic("entry {seen} has changed") }
+    if at.file != seen / per_file + 1 { panic("entry {seen} is in file {at.file}") }
+    seen += 1
+  })
+
+  sizes = io.list(folder).map(file => file.stat.size)
+  if seen != count or sizes.sum() != count * size { panic("{seen} entries in {sizes.sum()} bytes") }
+  if sizes.any(file_size => file_size > cap) { panic("a file is over the cap") }
+}
+
+fn is_refused(folder: Path, limit: Size, cap: Size) -> Bool {
+  _ = Journal.open(
+    grants.writable(folder).with_max_file_size(limit),
+    cap,
+  ) catch CapOverFolderLimit(_) {
+    return true
+  }
+
+  false
+}
+
+fn main() {
+  io.with_temp_folder(temp => {
+    fill_and_replay("{temp}/many", cap: 4096, count: 1000, size: 100)
+    fill_and_replay("{temp}/large", cap: 64 << 20, count: 2, size: 64 << 20)
+    if not is_refused("{temp}/limit", limit: 99, cap: 100) { panic("a low limit was missed") }
+    if is_refused("{temp}/limit", limit: 1 << 56, cap: 1 << 56) { panic("a vast cap was refused") }
+  })
+}
