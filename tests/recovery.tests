@@ -61,6 +61,14 @@ test "a file of something else is damage" {
   expect_damage("This text is long enough to have held an entry's header.", 0)
 }
 
+test "an empty file with the next number lets a damaged journal go on" {
+  expect_damage(encode(a)[1..] + encode(b), 0)
+  Fs.write_file("00000002.journal", [])
+  var audit = open(4000)
+  _ = audit.append(b)
+  expect replayed(from_file: 2) == [b]
+}
+
 test "only the newest file may be empty or end in an unfinished entry" {
   Fs.write_file("00000002.journal", encode(a))
   Fs.write_file(first_file, encode(a) + encode(b)[..59])
