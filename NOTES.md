@@ -1,5 +1,11 @@
 # Notes
 
+## Open questions
+- **Is an entry just an actor, a change and a time?** SPEC.md says "such as". It has those three for now, and anything else can go in the change's text.
+- **Should the caller have to state the cap?** A granted folder doesn't tell its limit, so `open` takes the cap too. It lowers the folder's limit to the cap, and refuses a cap that's above that limit.
+- **What if the disk won't let a failed write be taken back?** Then "no bytes on disk" can't be kept. The commit fails with `InDoubt`, and the next open or commit keeps the entry if it's whole, and otherwise removes it. An append that a crash interrupts is settled in the same way.
+- **May the end of the newest file be deleted when it looks like a crash?** It is for now, if it's an entry that stops early, or it has a 512-byte sector of zeros and no later entry is found. Damage that looks just like that is taken for a crash too.
+
 ## Rules that must always hold
 1. What I append is what I read back, in the same order, and two different entries never look alike on disk.
 2. An entry is whole in one file. It's never split across two.
@@ -7,4 +13,17 @@
 4. An entry that's too large for any file is refused with its size, and nothing is written.
 5. An append that I start is either committed or abandoned, and an abandoned one leaves no bytes on disk.
 6. Once I'm told that an entry is committed, no crash, disk error or other writer loses it.
-7. Damage is reported. It's never replayed as an entry, or repaired by deleting the entries after it.
+7. Damage is reported. It's never replayed as an entry, and a repair never deletes an entry that's still whole.
+
+## Other rules
+- Entries are in the order of their commits. Their times are the caller's, and aren't checked.
+- A reservation doesn't hold space on the disk, so its commit can still fail.
+- A writer never waits for another, since that would need a timer as well as the folder.
+- A replay that runs during a commit may see that entry, even if its sync then fails and it's taken back.
+- A replay visits the entries before any damage, and then fails.
+- A writer refuses to open a journal whose newest file is damaged, and leaves that file as it is. To go on, create an empty file with the next number. Writers don't read older files.
+- A rollover whose write fails may leave the new file empty, and the next entry goes there.
+- After an interrupted commit, the next writer replaces the newest file with a copy, and needs room for that. Until then journal.lock may hold one byte, and it's otherwise empty.
+- The cap can be raised between runs. It can only be lowered as far as the largest file in the folder.
+- The newest file has to stay in the folder. If all are removed, a journal that's opened afterward starts again at 1.
+- A folder with no journal files replays as no entries, and files with other names are ignored.
