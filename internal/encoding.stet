@@ -60,10 +60,7 @@ pub fn decode_header(bytes: [u8]) -> Header? {
 // Returns the entry that `bytes` starts with, or none if it's incomplete or invalid.
 pub fn decode_first(bytes: [u8]) -> Entry? {
   claim if result is some(entry) { encoding(entry).is_prefix_of(bytes) } by {
-    if result is some(entry) {
-      prove has_parts(bytes, entry)
-      parts_make_encoding(bytes, entry)
-    }
+    if result is some(entry) { parts_make_encoding(bytes, entry) }
   }
 
   claim every entry: Entry {

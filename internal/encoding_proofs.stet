@@ -26,7 +26,6 @@ proof fn parts_make_encoding(bytes: [u8], entry: Entry) {
   u64_at(bytes, 4, twos_complement(entry.time.micros()))
   u64_at(bytes, 12, entry.actor.size)
   u64_at(bytes, 20, entry.change.size)
-  prove bytes[..28] == header_fields(entry)
   u32_at(bytes, 28, crc.crc32c_of(0, bytes[..28]))
   prove bytes[..header_size] == with_checksum(header_fields(entry))
   prove bytes[header_size..change_end] == entry.actor.bytes + entry.change.bytes
@@ -42,8 +41,6 @@ proof fn encoding_has_parts(bytes: [u8], entry: Entry) {
     prove bytes[..header_size] == with_checksum(header_fields(entry))
     prove bytes[header_size..change_end + 4]
       == with_checksum(entry.actor.bytes + entry.change.bytes)
-    prove bytes[..28] == header_fields(entry)
-    prove bytes[header_size..change_end] == entry.actor.bytes + entry.change.bytes
     u32_at(bytes, 0, marker)
     u64_at(bytes, 4, twos_complement(entry.time.micros()))
     u64_at(bytes, 12, entry.actor.size)
@@ -58,9 +55,6 @@ proof fn u32_at(bytes: [u8], at: Int, n: u32) {
   require 0 <= at, at + 4 <= bytes.size
 
   claim (bytes.load_be32(at) == n) == (bytes[at..at + 4] == big_endian_bytes(Int(n), 4))
-
-  loads_32(bytes, at)
-  big_endian_order(bytes[at..at + 4], big_endian_bytes(Int(n), 4))
 }
 
 proof fn u64_at(bytes: [u8], at: Int, n: Int) {
@@ -68,6 +62,5 @@ proof fn u64_at(bytes: [u8], at: Int, n: Int) {
 
   claim (Int(bytes.load_be64(at)) == n) == (bytes[at..at + 8] == big_endian_bytes(n, 8))
 
-  loads_64(bytes, at)
   big_endian_order(bytes[at..at + 8], big_endian_bytes(n, 8))
 }
