@@ -14,7 +14,7 @@ pub data Entry { actor: Text, change: Text, time: Moment }
 
 pub const marker: u32 = 0x4155_4431
 pub const header_size = 32
-const checksum_size = 4
+pub const checksum_size = 4
 
 // The size of an entry whose actor and change are empty.
 pub const overhead = header_size + checksum_size

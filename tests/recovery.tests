@@ -1,6 +1,6 @@
 import system { FakeDisk }
 import ../internal/encoding { encode }
-import ../journal { Damaged, Position }
+import ../journal { Damaged, Entry, Position }
 import ./helpers { file_sizes, open, replayed, sized }
 
 with Fs, Disk, FileInfo, FileControl = FakeDisk.new()
@@ -49,6 +49,54 @@ test "a changed byte isn't taken for a crash, even in the last entry" {
   var bytes = encode(sized("kept", kept_size)) + encode(b)
   bytes[kept_size + each(0..60)] ^= 1
   expect_damage(bytes, kept_size)
+}
+
+test "nor is it when the entry's last byte is a zero that has a sector to itself" {
+  var bytes = encode(sized("38", 513))
+  expect bytes[512] == 0
+  bytes[100] ^= 1
+  expect_damage(bytes, 0)
+}
+
+// These were found by a search. In each, the checksum that's named ends in 1, 2 or 3 zero bytes.
+fn with_zeros_in_last_checksum(zeros: Size) -> Entry {
+  Entry { actor: "ann", change: "paid {[260, 54_578, 5_046_457][zeros - 1]}", time: Moment.epoch() }
+}
+
+// An entry with no text has four more zeros after its header, since that's the checksum of nothing.
+fn with_zeros_in_header_checksum(zeros: Size) -> Entry {
+  Entry { actor: "", change: "", time: Moment.from_seconds([66, 92_747, 13_810_205][zeros - 1]) }
+}
+
+test "zeros that end either checksum don't excuse a change in an earlier sector" {
+  zeros = each(1..=3)
+  (entry, tail_size) = each(
+    (with_zeros_in_last_checksum(zeros), zeros),
+    (with_zeros_in_header_checksum(zeros), zeros + 4),
+  )
+
+  head_size = journal.encoded_size(entry) - tail_size
+  kept_size = 512 - head_size
+  var bytes = encode(sized("kept", kept_size)) + encode(entry)
+  expect bytes[512..] == List.filled(tail_size, u8(0))
+  bytes[kept_size + each(0..head_size)] ^= 0x10
+  expect_damage(bytes, kept_size)
+}
+
+test "a lost sector is still taken for a crash if it held just the end of a checksum" {
+  kept = sized("kept", 512 - each(32, 60) + each(1..=5))
+  Fs.write_file(first_file, zeroed(encode(kept) + encode(b), 512, 1024))
+  expect replayed() == [kept]
+  _ = open(4000)
+  expect Fs.files[first_file] == encode(kept)
+}
+
+// NOTES.md asks about these two. A crash could have left the very same bytes.
+test "a changed byte is taken for a crash if it leaves a sector blank, or the text fills one" {
+  nuls = Entry { actor: "ann", change: "\0".repeat(1024), time: Moment.epoch() }
+  (entry, changed) = each((sized("a", 513), 512), (nuls, 32))
+  Fs.write_file(first_file, zeroed(encode(entry), changed, changed + 1))
+  expect replayed() == []
 }
 
 test "a lost sector is damage if another entry was begun after it" {
