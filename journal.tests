@@ -1,3 +1,16 @@
+import system { FakeDisk }
+
+with Fs, Disk, FileInfo, FileControl = FakeDisk.new()
+
+test "the journal's folder refuses a write past the cap, whatever limit it came with" {
+  folder = each(grants.fake_folder(), grants.fake_folder().with_max_file_size(101))
+  audit = Journal.open(folder, 100)
+  audit.folder.with_open("00000001.journal", file => {
+    expect file.write_at(99, "a") succeeds
+    expect file.write_at(99, "ab") fails io.Error { reason: :too_large, .. }
+  })
+}
+
 test "each failure's message says what went wrong, and where" {
   expect "{TooLarge { size: 101, cap: 100 }}"
     == "the entry takes 101 bytes, but a file is capped at 100"

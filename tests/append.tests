@@ -1,6 +1,9 @@
 import grants
 import system { FakeDisk }
-import ../journal { CapOverFolderLimit, Entry, FileOverCap, Journal, Position, TooLarge }
+import ../internal/encoding { encode }
+import ../journal {
+  CapOverFolderLimit, Entry, FileOverCap, Journal, OutOfFileNumbers, Position, TooLarge,
+}
 import ./helpers { file_sizes, open, replayed, sized }
 
 with Fs, Disk, FileInfo, FileControl = FakeDisk.new()
@@ -20,6 +23,27 @@ test "a file is filled exactly to the cap, and the next entry starts a new one" 
   var actors = ""
   audit.replay((entry, _) => actors.add(entry.actor))
   expect actors == "abac"
+}
+
+test "each entry reaches the file that its position names, however large the number" {
+  file = each(9, 5000, 65_535, 99_999_999, (1 << 32) - 1, Int.max_value() - 1)
+  (name, next_name) = ("{file.zero_pad(8)}.journal", "{(file + 1).zero_pad(8)}.journal")
+  Fs.write_file(name, encode(a))
+
+  var audit = open(100)
+  expect audit.append(b) == Position { file, offset: 40 }
+  expect audit.append(b) == Position { file: file + 1, offset: 0 }
+  expect Fs.files
+    == Map.of_pairs([(name, encode(a) + encode(b)), (next_name, encode(b)), ("journal.lock", [])])
+  expect replayed(from_file: file) == [a, b, b]
+}
+
+test "the last file that has a number can be filled, and then nothing more is written" {
+  Fs.write_file("{Int.max_value()}.journal", encode(b))
+  var audit = open(100)
+  expect audit.append(b) fails OutOfFileNumbers {}
+  expect audit.append(a) == Position { file: Int.max_value(), offset: 60 }
+  expect file_sizes() == [100]
 }
 
 test "an entry that's too large is refused with its size, and the disk isn't touched" {

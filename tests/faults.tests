@@ -1,7 +1,9 @@
+import grants
 import io
 import sim
 import system { FakeDisk, FakeLog }
 import tasks
+import ../internal/encoding { encode }
 import ../journal { Entry, InDoubt, Journal }
 import ./helpers { file_sizes, open, replayed, sized }
 
@@ -125,6 +127,37 @@ test "an entry that a killed writer never synced isn't lost once another follows
     kept = replayed()
     Disk.restart(each(0..4))
     expect replayed() == kept
+  }
+}
+
+// A power cut leaves part of an entry, but it may not leave the mark that goes with it.
+fn leave_unmarked_leftovers() {
+  grants.fake_folder().save("00000001.journal", encode(first) + encode(last)[..39])
+}
+
+test "a repair that fails is done again, so the entry after it survives a power cut" {
+  leave_unmarked_leftovers()
+  Fs.failing_calls = [each(0..60)]
+  _ = open(2000) catch _ {}
+  Fs.failing_calls = []
+
+  var audit = open(2000)
+  _ = audit.append(last)
+  Disk.restart(each(0..3))
+  expect replayed() == [first, last]
+}
+
+test "so is a repair whose writer was killed" {
+  leave_unmarked_leftovers()
+  Fs.snapshot_at = each(0..12)
+  _ = open(2000)
+
+  with Fs, Disk, FileInfo, FileControl = Fs.at_snapshot() {
+    var audit = open(2000)
+    _ = audit.append(last)
+    expect stored_bytes() == 740
+    Disk.restart(each(0..3))
+    expect replayed() == [first, last]
   }
 }
 

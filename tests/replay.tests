@@ -2,7 +2,7 @@ import grants
 import system { FakeDisk }
 import ../internal/encoding { encode }
 import ../journal { Damaged, Entry, MissingFile, Position }
-import ./helpers { replayed, sized }
+import ./helpers { open, replayed, sized }
 
 with Fs, Disk, FileInfo, FileControl = FakeDisk.new()
 
@@ -49,6 +49,17 @@ test "a missing file is reported, unless the replay starts after it" {
   expect replayed(from_file: 2) fails MissingFile { file: 3 }
   expect replayed(from_file: 4) == [c]
   expect replayed(from_file: 5) fails MissingFile { file: 5 }
+}
+
+test "an open journal replays from the file that it's asked for" {
+  var audit = open(100)
+  for entry in [a, b, c, c] { _ = audit.append(entry) }
+
+  (from_file, expected) = each((1, "a1 b1 c2 c3 "), (2, "c2 c3 "), (3, "c3 "))
+  var seen = ""
+  audit.replay(from_file, (entry, at) => seen.add("{entry.actor}{at.file} "))
+  expect seen == expected
+  expect audit.replay(4, (_, _) => {}) fails MissingFile { file: 4 }
 }
 
 test "a changed byte is reported at its entry, wherever it is" {
