@@ -83,9 +83,11 @@ pub fn Turn.recover(self) -> Position {
 
 // Does the same for a writer whose last turn ended at `known`, without reading what it has seen.
 pub fn Turn.catch_up(self, known: Position) -> Position {
-  stat = @folder.readable.stat(layout.file_name(known.file))
+  // The order matters, since files are archived oldest first, and without a turn. If the known file
+  // is still there after the next one wasn't, then the next one can't have been archived.
   has_rolled_over =
     known.file.checked_add(1) is some(next) and @folder.readable.exists(layout.file_name(next))
+  stat = @folder.readable.stat(layout.file_name(known.file))
 
   if stat is some(newest) and not has_rolled_over {
     if newest.size == known.offset and not @is_marked() { return known }

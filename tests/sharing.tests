@@ -51,6 +51,34 @@ test "the oldest files may be archived while writers are open" {
   expect replayed(from_file: 3) == [b, a]
 }
 
+// Archives the first two files, oldest first, just after some number of looks at a file.
+type Archiver { looks_left: Int }
+
+Archiver is Fs {
+  forward begin, read, write, list, list_with_stat, prefetch, mkdir, mkdir_above, rename, remove
+
+  fn stat_path(edit self, at: system.At) -> Fs.stat_path {
+    answer = Fs.stat_path(at)
+    @looks_left -= 1
+    if @looks_left == 0 {
+      for name in ["00000001.journal", "00000002.journal"] { _ = Fs.files.swap_remove(name) }
+    }
+
+    answer
+  }
+}
+
+test "and even in the middle of a commit, by a writer that still takes one of them for the newest" {
+  var one = open(100), other = open(100)
+  _ = one.append(b)
+  for _ in 0..2 { _ = other.append(b) }
+
+  at = with Fs = Archiver { looks_left: each(1, 2) } { one.append(a) }
+  expect at == Position { file: 3, offset: 60 }
+  expect file_sizes() == [100]
+  expect replayed(from_file: 3) == [b, a]
+}
+
 test "a writer notices if its newest file has been cut or removed" {
   var audit = open(100)
   for entry in [b, b, a] { _ = audit.append(entry) }
