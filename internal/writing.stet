@@ -103,19 +103,24 @@ pub fn Turn.catch_up(self, known: Position) -> Position {
 
 fn Turn.recover_from(self, start: Position) -> Position {
   Scanned { end, has_leftovers } = reading.scan(@folder.readable, start, (_, _) => {})
-  if has_leftovers or @is_marked() { @repair(end) }
-  end
+  if has_leftovers or @is_marked() { @repair(start, end) } else { end }
 }
 
-// Leaves the newest file with just its whole entries, and all of those on the disk.
-fn Turn.repair(self, end: Position) {
+// Leaves the newest file with just its whole entries, and all of those on the disk. A scan from
+// `start` found that they end at `end`, and the result is where they end now.
+fn Turn.repair(self, start: Position, end: Position) -> Position {
   @mark()
   @cut(end)
 
   // Bytes whose sync failed still read back, but no later sync saves them. Only a copy does.
   name = layout.file_name(end.file)
   @folder.save_with(name, add => @folder.readable.read_with(name, bytes => add(bytes)))
+
+  // They can also turn to zeros at any time, so the copy may not have an entry that the scan saw.
+  copied = reading.scan(@folder.readable, start, (_, _) => {})
+  if copied.has_leftovers { @cut(copied.end) }
   @unmark()
+  copied.end
 }
 
 // Removes whatever follows `end` in its file. Without the sync, a power cut could bring those bytes

@@ -115,6 +115,57 @@ test "entries that follow one in doubt survive a power cut" {
   expect replayed() == kept
 }
 
+// Has the system forget what a failed sync lost, just before some later read.
+type ShortOfMemory { reads_left: Int }
+
+ShortOfMemory is Disk {
+  forward open, open_like, open_to_change, open_above, save_target, draft, draft_in_turn, draft_like
+  forward create_to_replace, publish, copy_range, write_at, sync, sync_yielding, resize, reserve
+  forward truncate_and_reopen, size, stat_file, lock, is_locked, sync_parent, unlink, keep_open
+  forward free_space, close, real_path
+
+  fn read_at(edit self, file: system.OpenFile, at: Int, edit into: [u8]) -> Disk.read_at {
+    @count_read()
+    Disk.read_at(file, at, edit into)
+  }
+
+  fn read_at_yielding(
+    edit self,
+    file: system.OpenFile,
+    at: Int,
+    edit into: [u8],
+  ) -> Disk.read_at_yielding {
+    @count_read()
+    Disk.read_at_yielding(file, at, edit into)
+  }
+}
+
+fn ShortOfMemory.count_read(edit self) {
+  if @reads_left == 0 { Fs.drop_cache() }
+  @reads_left -= 1
+}
+
+test "they also survive if its bytes stop reading back in the middle of the repair" {
+  var audit = open(8000)
+  _ = audit.append(first)
+
+  doubtful = sized("doubtful", 5000)
+  Fs.failing_syncs = 1
+  Fs.failing_changes = [each(0..6), 0]
+  _ = try_append(edit audit, doubtful)
+  (Fs.failing_syncs, Fs.failing_changes) = (0, [])
+
+  with Disk = ShortOfMemory { reads_left: each(0..8) } {
+    if each(false, true) { audit = open(8000) }
+    _ = audit.append(last)
+  }
+
+  Disk.restart(0)
+  kept = replayed()
+  expect kept == [first, doubtful, last] or kept == [first, last]
+  expect file_sizes() == [kept.sum(entry => journal.encoded_size(entry))]
+}
+
 test "an entry that a killed writer never synced isn't lost once another follows it" {
   var audit = open(2000)
   _ = audit.append(first)
