@@ -9,7 +9,7 @@ import io
 import ./internal/encoding
 import ./internal/layout
 import ./internal/reading
-import ./internal/writing
+import ./internal/writing { is_numbered }
 
 // Who acted, what changed, and when.
 pub type Entry = encoding.Entry
@@ -82,13 +82,36 @@ pub fn Journal.commit(edit self, take reservation: Reservation) -> Position
     data == old reservation.bytes and offset + data.size <= old @cap
   }
 
+  // It goes at the end that was found in this turn, or if it doesn't fit, starts the next file.
+  claim before grants.File.write_at(file, offset, data) {
+    last writing.Turn.catch_up returned end
+      and if end.offset + data.size <= old @cap {
+        is_numbered(file, end.file) and offset == end.offset
+      } else {
+        is_numbered(file, end.file + 1) and offset == 0
+      }
+  }
+
   // Success means that the write was made at the position that's returned, and then synced.
   claim if succeeds {
-    last grants.File.write_at(_, offset, _) returned _ and offset == result.offset
+    last grants.File.write_at(file, offset, _) returned _
+      and is_numbered(file, result.file)
+      and offset == result.offset
   }
 
   claim if succeeds {
-    after grants.File.write_at(_, _, _) returned _ { grants.File.sync returned _ }
+    after grants.File.write_at(_, _, _) returned _ {
+      any grants.File.sync(file) returned _ { is_numbered(file, result.file) }
+    }
+  }
+
+  // Whatever the disk says, an entry is never put on or before one that this writer committed.
+  claim if succeeds {
+    (result.file, result.offset) >= (old @end.file, old @end.offset)
+      and @end.file == result.file
+      and @end.offset == result.offset + old reservation.bytes.size
+  } else {
+    @end == old @end
   }
 
   Reservation { bytes } = take reservation

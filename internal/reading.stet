@@ -57,6 +57,10 @@ pub fn scan<E>(
   start: Position,
   visit: fn(Entry, Position) fails E,
 ) -> Scanned fails E | Damaged | MissingFile | io.Error {
+  claim if succeeds {
+    result.end.file == start.file and result.end.offset >= start.offset
+  }
+
   var at = start, wanted: Size = read_size
   loop {
     // Each read starts at an entry, so no entry is pieced together from two reads, between which

@@ -2,11 +2,11 @@
 
 import grants
 import io
-import ./layout { Position }
+import ./layout { FileNumber, Position }
 import ./reading { Damaged, MissingFile, Scanned }
 
 // The folder already has a file that's larger than the cap.
-pub data FileOverCap { file: layout.FileNumber, size: Int, cap: Size }
+pub data FileOverCap { file: FileNumber, size: Int, cap: Size }
 
 FileOverCap is Shown {
   fn text(self) -> LogLine {
@@ -40,6 +40,14 @@ pub fn check_file_sizes(folder: grants.Readable, cap: Size) {
 }
 
 const lock_name = "journal.lock"
+
+// A handle only tells its file's name through an error.
+spec fn name_of(file: grants.File) -> Text { file.error(:other).path }
+
+// Whether this is a handle to the journal file that has this number.
+pub spec fn is_numbered(file: grants.File, number: Int) -> Bool {
+  FileNumber.of(number) is some(n) and name_of(file) == layout.file_name(n)
+}
 
 // One writer's sole use of the folder.
 //
@@ -83,6 +91,8 @@ pub fn Turn.recover(self) -> Position {
 
 // Does the same for a writer whose last turn ended at `known`, without reading what it has seen.
 pub fn Turn.catch_up(self, known: Position) -> Position {
+  claim if succeeds { (result.file, result.offset) >= (known.file, known.offset) }
+
   // The order matters, since files are archived oldest first, and without a turn. If the known file
   // is still there after the next one wasn't, then the next one can't have been archived.
   has_rolled_over =
