@@ -41,6 +41,18 @@ pub unique type Journal { folder: grants.Writable, pub readonly cap: Size, end: 
 // of an entry, that's removed.
 pub fn Journal.open(take folder: grants.Writable, cap: Size) -> Journal
     fails CapOverFolderLimit | FileOverCap | Damaged | MissingFile | io.Error uses files {
+  claim if succeeds { result.cap == cap and writing.is_settled() }
+
+  // The journal's files only change in a repair, and that's made during a turn.
+  claim before writing.Turn.recover(_) { writing.has_lock() }
+  claim never uses files except [
+    files.read,
+    grants.Writable.make_folders,
+    writing.in_turn,
+    writing.Turn.check_folder_limit,
+    writing.Turn.recover,
+  ]
+
   // With this limit, the folder itself would refuse a write that went past the cap.
   capped = folder.with_max_file_size(cap)
   capped.make_folders(".")
@@ -113,6 +125,18 @@ pub fn Journal.commit(edit self, take reservation: Reservation) -> Position
   } else {
     @end == old @end
   }
+
+  // A write that isn't committed is taken back, unless the caller is told that it's in doubt.
+  claim if fails and not fails InDoubt(_) {
+    not grants.File.write_at called
+      or (last layout.place returned at and last writing.Turn.cut(_, end) returned _ and end == at)
+  }
+
+  // Finding the end and writing there happen in one turn, and nothing else changes a file.
+  claim writing.in_turn.calls.size <= 1
+  claim before writing.Turn.catch_up(_, _) { writing.has_lock() }
+  claim before writing.Turn.write_entry(_, _, _) { writing.has_lock() and writing.is_settled() }
+  claim never uses files except [writing.in_turn, writing.Turn.catch_up, writing.Turn.write_entry]
 
   Reservation { bytes } = take reservation
   at = writing.in_turn(@folder, turn => {

@@ -66,6 +66,23 @@ pub fn in_turn<T: Owned, E>(folder: grants.Writable, work: fn(Turn) -> T fails E
   })
 }
 
+// Whether the lock has been taken. It's then held until the turn ends.
+pub spec fn has_lock() -> Bool {
+  last grants.File.lock(file, mode) returned _ and mode is :exclusive and name_of(file) == lock_name
+}
+
+// Whether the mark has been set, and not cleared since.
+spec fn has_mark() -> Bool {
+  Turn.mark returned _ and after Turn.unmark(_) returned _ { Turn.mark returned _ }
+}
+
+// Whether there's no interrupted turn to repair after, or that has been done.
+pub spec fn is_settled() -> Bool {
+  last Turn.is_marked returned false
+    or Turn.repair returned _
+    or last reading.newest_file returned none
+}
+
 fn Turn.is_marked(self) -> Bool { @lock.size() > 0 }
 fn Turn.mark(self) { @lock.resize(1) }
 
@@ -112,6 +129,22 @@ pub fn Turn.catch_up(self, known: Position) -> Position {
 }
 
 fn Turn.recover_from(self, start: Position) -> Position {
+  // A repair only ever cuts what follows the whole entries that it has just read.
+  claim before Turn.cut(_, at) { last reading.scan returned scanned and at == scanned.end }
+  claim if succeeds {
+    last reading.scan returned scanned
+      and result == scanned.end
+      and (not scanned.has_leftovers or Turn.cut(end: result) returned _)
+  }
+
+  claim never uses files except [
+    files.read,
+    Turn.mark,
+    Turn.unmark,
+    Turn.cut,
+    grants.Writable.save_with,
+  ]
+
   Scanned { end, has_leftovers } = reading.scan(@folder.readable, start, (_, _) => {})
   if has_leftovers or @is_marked() { @repair(start, end) } else { end }
 }
@@ -119,6 +152,14 @@ fn Turn.recover_from(self, start: Position) -> Position {
 // Leaves the newest file with just its whole entries, and all of those on the disk. A scan from
 // `start` found that they end at `end`, and the result is where they end now.
 fn Turn.repair(self, start: Position, end: Position) -> Position {
+  // The mark is there before anything changes, and stays until the copy has replaced the file.
+  claim before Turn.cut(_, _) { has_mark() }
+  claim before grants.Writable.save_with(_, name, _) {
+    has_mark() and name == layout.file_name(end.file)
+  }
+
+  claim before Turn.unmark(_) { grants.Writable.save_with returned _ }
+
   @mark()
   @cut(end)
 
@@ -136,6 +177,13 @@ fn Turn.repair(self, start: Position, end: Position) -> Position {
 // Removes whatever follows `end` in its file. Without the sync, a power cut could bring those bytes
 // back, and mix them with the next entry's.
 fn Turn.cut(self, end: Position) {
+  claim before grants.File.resize(file, size) { is_numbered(file, end.file) and size == end.offset }
+  claim if succeeds {
+    grants.File.resize returned _ and after grants.File.resize(_, _) returned _ {
+      any grants.File.sync(file) returned _ { is_numbered(file, end.file) }
+    }
+  }
+
   with_file(@folder, layout.file_name(end.file), durable: false, file => {
     file.resize(end.offset)
     file.sync()
@@ -144,6 +192,23 @@ fn Turn.cut(self, end: Position) {
 
 // Writes an entry's bytes and makes them durable, or else takes back whatever it wrote.
 pub fn Turn.write_entry(self, at: Position, bytes: [u8]) {
+  // The mark is there before the write, and stays if the write can't be taken back.
+  claim before grants.File.write_at(_, _, _) { has_mark() }
+  claim if Turn.cut failed _ {
+    fails InDoubt(_) and Turn.unmark never called
+  } else {
+    never fails InDoubt(_)
+  }
+
+  // Only this write is ever taken back, and only if it has failed.
+  claim before Turn.cut(_, end) { end == at and has_mark() }
+  claim if succeeds { Turn.cut never called }
+  claim never uses grants.File.resize except [Turn.mark, Turn.unmark, Turn.cut]
+
+  claim if succeeds and at.offset == 0 {
+    grants.Writable.with_open(name: layout.file_name(at.file), durable: true) called
+  }
+
   var has_begun = false
 
   // A file's name only has to be synced before its first entry.
