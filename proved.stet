@@ -1,5 +1,5 @@
 // Laws that take more than one call to state. The package's users can't import this file.
-import ./internal/encoding { Entry, decode_first, encode }
+import ./internal/encoding { Entry, changed_byte_is_noticed, decode_first, encode, encoded_size }
 import ./internal/layout { FileNumber, file_name, file_number }
 
 // Decoding an encoded entry gives back the same entry, whatever bytes come after it.
@@ -14,6 +14,21 @@ pub fn encodings_differ(first: Entry, second: Entry) -> Bool {
   claim result == (first != second)
 
   encode(first) != encode(second)
+}
+
+// An entry with one byte changed isn't decoded, as that entry or as any other.
+pub fn decodes_after_change(entry: Entry, later: [u8], at: Size, byte: u8) -> Bool {
+  require at < encoded_size(entry)
+
+  claim result == (byte == encode(entry)[at])
+
+  var bytes = encode(entry) + later
+  if byte != bytes[at] {
+    proof changed_byte_is_noticed(entry, bytes, at, byte)
+  }
+
+  bytes[at] = byte
+  decode_first(bytes) is not none
 }
 
 // A reader knows each file by its name, and so no two files share one.

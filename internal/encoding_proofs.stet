@@ -50,6 +50,43 @@ proof fn encoding_has_parts(bytes: [u8], entry: Entry) {
   }
 }
 
+// A change to one byte of an entry is always noticed, whichever byte and whatever follows.
+pub proof fn changed_byte_is_noticed(entry: Entry, bytes: [u8], at: Size, byte: u8) {
+  require encoding(entry).is_prefix_of(bytes), at < encoding(entry).size, byte != bytes[at]
+
+  claim every other: Entry {
+    not encoding(other).is_prefix_of(bytes.with_item_at(at, byte))
+  }
+
+  changed = bytes.with_item_at(at, byte)
+  change_end = header_size + entry.actor.size + entry.change.size
+  encoding_has_parts(bytes, entry)
+  if at < header_size {
+    checksum_shows_change(bytes, 0, 28, at, byte)
+  } else {
+    checksum_shows_change(bytes, header_size, change_end, at, byte)
+  }
+
+  prove every other: Entry { not encoding(other).is_prefix_of(changed) } by {
+    encoding_has_parts(changed, other)
+  }
+}
+
+proof fn checksum_shows_change(bytes: [u8], start: Int, end: Int, at: Int, byte: u8) {
+  require 0 <= start <= end, start <= at < end + 4 <= bytes.size, byte != bytes[at]
+  require bytes.load_be32(end) == crc.crc32c_of(0, bytes[start..end])
+
+  spec changed = bytes.with_item_at(at, byte)
+  claim changed.load_be32(end) != crc.crc32c_of(0, changed[start..end])
+
+  if at < end {
+    prove changed[start..end] == bytes[start..end].with_item_at(at - start, byte)
+    crc.crc32c_shows_change(0, bytes[start..end], at - start, byte)
+  } else {
+    prove changed[start..end] == bytes[start..end]
+  }
+}
+
 // A load gives a number exactly when that number's bytes are there.
 proof fn u32_at(bytes: [u8], at: Int, n: u32) {
   require 0 <= at, at + 4 <= bytes.size
