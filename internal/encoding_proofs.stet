@@ -2,7 +2,7 @@
 part of encoding
 
 // Whether each part of the entry is at the offset where the decoder looks for it.
-spec fn has_parts(bytes: [u8], entry: Entry) -> Bool {
+pub spec fn has_parts(bytes: [u8], entry: Entry) -> Bool {
   actor_end = header_size + entry.actor.size
   change_end = actor_end + entry.change.size
   change_end + checksum_size <= bytes.size
@@ -33,7 +33,7 @@ proof fn parts_make_encoding(bytes: [u8], entry: Entry) {
   prove bytes[header_size..change_end + 4] == with_checksum(entry.actor.bytes + entry.change.bytes)
 }
 
-proof fn encoding_has_parts(bytes: [u8], entry: Entry) {
+pub proof fn encoding_has_parts(bytes: [u8], entry: Entry) {
   claim if encoding(entry).is_prefix_of(bytes) { has_parts(bytes, entry) }
 
   if encoding(entry).is_prefix_of(bytes) {
@@ -72,7 +72,7 @@ pub proof fn changed_byte_is_noticed(entry: Entry, bytes: [u8], at: Size, byte: 
   }
 }
 
-proof fn checksum_shows_change(bytes: [u8], start: Int, end: Int, at: Int, byte: u8) {
+pub proof fn checksum_shows_change(bytes: [u8], start: Int, end: Int, at: Int, byte: u8) {
   require 0 <= start <= end, start <= at < end + 4 <= bytes.size, byte != bytes[at]
   require bytes.load_be32(end) == crc.crc32c_of(0, bytes[start..end])
 
