@@ -61,16 +61,61 @@ pub fn scan<E>(
     result.end.file == start.file and result.end.offset >= start.offset
   }
 
+  // Each visit is to the entry whose bytes come next, so none is skipped, repeated or made up.
+  claim before report(entry, at, _) {
+    at.file == start.file and has_reached(start, at.offset) and every contents: List<u8> {
+      if holds(start.file, contents) { appears_at(contents, encoding.encoding(entry), at.offset) }
+    }
+  } except [visit]
+
+  // It only succeeds when all that's left is nothing, or an unfinished entry.
+  claim if succeeds {
+    has_reached(start, result.end.offset) and every contents: List<u8> {
+      if holds(start.file, contents) and start.offset <= contents.size {
+        result.end.offset <= contents.size
+          and result.has_leftovers == (result.end.offset < contents.size)
+          and encoding.decode_first(contents[result.end.offset..]) is none
+          and leftovers.is_unfinished_entry(contents[result.end.offset..], result.end.offset)
+      }
+    }
+  } except [visit]
+
+  // It only reports damage where there's neither a whole entry nor an unfinished one.
+  claim if fails Damaged(damage) and report never failed {
+    damage.at.file == start.file
+      and has_reached(start, damage.at.offset)
+      and every contents: List<u8> {
+        if holds(start.file, contents) and start.offset <= contents.size {
+          damage.at.offset <= contents.size
+            and encoding.decode_first(contents[damage.at.offset..]) is none
+            and not leftovers.is_unfinished_entry(contents[damage.at.offset..], damage.at.offset)
+        }
+      }
+  } except [visit]
+
+  claim never uses files except [files.read, visit]
+
   var at = start, wanted: Size = read_size
   loop {
+    invariant at.file == start.file and has_reached(start, at.offset) and report never failed
+    invariant every contents: List<u8> {
+      if holds(start.file, contents) and start.offset <= contents.size {
+        at.offset <= contents.size
+      }
+    }
+
     // Each read starts at an entry, so no entry is pieced together from two reads, between which
     // a writer might have replaced an unfinished one.
     bytes = read_from(folder, at, wanted)
+    spec read_at = at.offset
     var rest = bytes[..]
     while encoding.decode_first(rest) is some(entry) {
+      invariant at.file == start.file and has_reached(start, at.offset) and report never failed
+      invariant read_at <= at.offset <= read_at + bytes.size
+        and rest == bytes[at.offset - read_at..]
       decreases rest.size
 
-      visit(entry, at)
+      report(entry, at, visit)
       size = encoding.encoded_size(entry)
       at.offset += size
       rest = rest[size..]
@@ -85,9 +130,29 @@ pub fn scan<E>(
   }
 }
 
+// A claim can name the calls of this, but not those of `visit`.
+fn report<E>(entry: Entry, at: Position, visit: fn(Entry, Position) fails E) fails E {
+  visit(entry, at)
+}
+
 fn read_from(folder: grants.Readable, at: Position, size: Size) -> List<u8> {
   folder.read_bytes_at(layout.file_name(at.file), at.offset, size) catch e {
     if e.reason is :missing { fail MissingFile { file: at.file } }
     fail e
   }
+}
+
+// Whether every read of this file has agreed with `contents`, as it does if nothing changes it.
+spec fn holds(file: FileNumber, contents: [u8]) -> Bool {
+  every grants.Readable.read_bytes_at(_, name, at, size) returned bytes {
+    name != layout.file_name(file)
+      or bytes == contents[min(at, contents.size)..min(at + size, contents.size)]
+  }
+}
+
+// Whether the last entry that was visited ends at `offset`, or none was and the scan starts there.
+spec fn has_reached(start: Position, offset: Int) -> Bool {
+  (report never called and offset == start.offset)
+    or (last report(entry, at, _) returned _
+      and offset == at.offset + encoding.encoding(entry).size)
 }
