@@ -169,6 +169,8 @@ pub fn Journal.append(edit self, entry: Entry) -> Position
 // Calls `replay` on this journal's folder.
 pub fn Journal.replay<E>(self, from_file: FileNumber = 1, visit: fn(Entry, Position) fails E)
     fails E | Damaged | MissingFile | io.Error uses files.read {
+  claim if succeeds { reading.replay(from_file: from_file) returned _ } except [visit]
+
   reading.replay(@folder.readable, from_file, visit)
 }
 
@@ -179,5 +181,7 @@ pub fn replay<E>(
   from_file: FileNumber = 1,
   visit: fn(Entry, Position) fails E,
 ) fails E | Damaged | MissingFile | io.Error uses files.read {
+  claim if succeeds { reading.replay(from_file: from_file) returned _ } except [visit]
+
   reading.replay(folder, from_file, visit)
 }

@@ -26,11 +26,39 @@ MissingFile is Shown {
 const read_size = 1 << 16
 
 pub fn newest_file(folder: grants.Readable) -> FileNumber? {
+  claim if succeeds {
+    last grants.Readable.list_names returned names
+      and (every name in names {
+        if layout.file_number(name) is some(file) { result is some(newest) and file <= newest }
+      })
+      and if result is some(newest) { names.has(layout.file_name(newest)) }
+  }
+
   folder.list_names(".").filter_map(name => layout.file_number(name)).max()
 }
 
 pub fn replay<E>(folder: grants.Readable, from_file: FileNumber, visit: fn(Entry, Position) fails E)
     fails E | Damaged | MissingFile | io.Error {
+  // The files are scanned in order, each from its start.
+  claim before scan(_, start, _) {
+    start.file == from_file + scan.calls.size and start.offset == 0
+  } except [visit]
+
+  // Success means that every file was read to its end, and that only the newest is unfinished.
+  claim if succeeds {
+    scan never failed
+      and last newest_file returned found
+      and if found is some(newest) {
+        newest >= from_file
+          and scan.calls.size == newest - from_file + 1
+          and every scan(_, _, _) returned scanned {
+            scanned.end.file == newest or (scanned.end.offset > 0 and not scanned.has_leftovers)
+          }
+      } else {
+        from_file == 1
+      }
+  } except [visit]
+
   newest = newest_file(folder) else {
     if from_file == 1 { return }  // A journal has no files until its first append.
     fail MissingFile { file: from_file }
