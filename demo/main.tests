@@ -2,6 +2,14 @@ import system { FakeDisk, FakeLog, FakeStdout }
 
 with Fs, Disk, FileInfo, FileControl = FakeDisk.new()
 
+test "the journal's folder is made, and survives a power cut" {
+  _ = with Console = FakeStdout.new(), Log = FakeLog.new() { main() }
+  Disk.restart(each(0..4))
+  var actors = List<Text>()
+  journal.replay(grants.readable("audit"), (entry, _) => actors.push(entry.actor))
+  expect actors == ["ann", "di", "ed"]
+}
+
 test "only the payments that were made are in the journal" {
   var stdout = FakeStdout.new()
   code = with Console = edit stdout, Log = FakeLog.new() { main() }

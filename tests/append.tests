@@ -85,6 +85,12 @@ test "the cap can be changed, but not to less than a file already holds" {
   expect open(99) fails FileOverCap { file: 1, size: 100, cap: 99 }
   audit = open(200)
   expect audit.append(sized("c", 160)) == Position { file: 2, offset: 40 }
+
+  // That goes for each of the journal's files, and for no others.
+  _ = audit.append(a)
+  Fs.write_file("README", "x".repeat(201))
+  expect open(199) fails FileOverCap { file: 2, size: 200, cap: 199 }
+  expect open(200) succeeds
 }
 
 test "the cap may be lower than the folder's limit, but not higher" {

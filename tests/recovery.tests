@@ -105,6 +105,19 @@ test "a lost sector is damage if another entry was begun after it" {
   expect_damage(zeroed(bytes, from, to), 512)
 }
 
+test "a lost header is damage however near or far the next entry is, even if that's unfinished" {
+  kept_size = 512 - each(1, 32, 36)
+  later = encode(a)[..each(32, 40)]
+  bytes = encode(sized("kept", kept_size)) + encode(sized("lost", each(40, 3000))) + later
+  expect_damage(zeroed(bytes, kept_size, 512), kept_size)
+}
+
+test "zeros that stop short of either end of a sector are damage" {
+  (from, to) = each((513, 1024), (512, 1023))
+  bytes = encode(sized("a", 2000))
+  expect_damage(zeroed(bytes, from, to), 0)
+}
+
 test "a file of something else is damage" {
   expect_damage("This text is long enough to have held an entry's header.", 0)
 }
@@ -123,6 +136,13 @@ test "only the newest file may be empty or end in an unfinished entry" {
   expect replayed() fails Damaged { at: Position { file: 1, offset: 40 } }
   Fs.write_file(first_file, [])
   expect replayed() fails Damaged { at: Position { file: 1, offset: 0 } }
+}
+
+test "that holds for every older file" {
+  for file in 1..=4 { Fs.write_file("0000000{file}.journal", encode(a)) }
+  file = each(1..=3)
+  Fs.write_file("0000000{file}.journal", encode(a) + encode(b)[..1])
+  expect replayed() fails Damaged { at: Position { file, offset: 40 } }
 }
 
 test "wherever the power fails, committed entries are kept and the journal can go on" {

@@ -1,4 +1,5 @@
 import grants
+import io
 import system { FakeDisk }
 import ../internal/encoding { encode }
 import ../journal { Damaged, Entry, MissingFile, Position }
@@ -69,6 +70,14 @@ test "a changed byte is reported at its entry, wherever it is" {
   Fs.write_file("00000001.journal", bytes)
   offset = if changed < 40 { 0 } else { 40 }
   expect replayed() fails Damaged { at: Position { file: 1, offset } }
+}
+
+test "whichever call of a replay fails, it doesn't pass for the end of the journal" {
+  put("00000001.journal", [a, sized("large", 70_000)])
+  put("00000002.journal", [c])
+  Fs.failing_calls = [each(0..30)]
+  entries = replayed() catch io.Error(_) { return }
+  expect entries == [a, sized("large", 70_000), c]
 }
 
 data Found { actor: Text }
