@@ -1,0 +1,91 @@
+// Two writers take turns through a generated history, in which one fault may follow another before
+// the first has been repaired.
+
+import grants
+import system { FakeDisk }
+import ../journal { Entry, InDoubt, Journal, Position }
+import ./helpers { file_sizes, open, sized }
+
+with Fs, Disk, FileInfo, FileControl = FakeDisk.new()
+
+const cap = 9000
+
+type Writer = one | other
+type Count = Int where 0 <= it < 16
+type CallCount = Int where 0 <= it < 64
+
+// A large entry reaches a block of its own, which a failed sync loses.
+table Length | size: Size {
+  short      | 40
+  sector     | 513
+  large      | 4400
+}
+
+type Fault = no_fault | call(CallCount) | changes(Count) | sync_then_changes(Count) | power(Count)
+type Step = append(Writer, Length, Fault) | quit(Writer) | power_cut(Count) | drop_cache
+type Steps = List<Step> where it.size <= 24
+
+fn set_fault(fault: Fault) {
+  (Fs.failing_calls, Fs.failing_changes, Fs.failing_syncs, Fs.power_loss_after) = ([], [], 0, -1)
+  match fault {
+    :no_fault => {}
+    :call(count) => Fs.failing_calls = [count]
+    :changes(count) => Fs.failing_changes = [count, 0]
+    :sync_then_changes(count) => (Fs.failing_syncs, Fs.failing_changes) = (1, [count, 0])
+    :power(count) => Fs.power_loss_after = count
+  }
+}
+
+// A replay is judged by nothing but what the writers were told.
+type History {
+  journals: [Journal?; 2] = [none, none],
+  committed: List<(Entry, Position)> = [],
+  in_doubt: List<Entry> = [],
+}
+
+fn History.append(edit self, writer: Writer, entry: Entry, fault: Fault) {
+  set_fault(fault)
+  {
+    edit slot = @journals[Int(writer)]
+    if slot is none { slot = open(cap) }
+    if edit slot is some(audit) { @committed.push((entry, audit.append(entry))) }
+  } catch e {
+    expect fault is not :no_fault
+    if e is InDoubt(_) { @in_doubt.push(entry) }
+  }
+
+  if fault is :power(seed) { @cut_power(seed) }
+  set_fault(:no_fault)
+}
+
+fn History.cut_power(edit self, seed: Int) {
+  @journals = [none, none]
+  Disk.restart(seed)
+}
+
+fn History.expect_kept(self) {
+  var seen = List<(Entry, Position)>()
+  journal.replay(grants.fake_folder().readable, (entry, at) => seen.push((entry, at)))
+  expect seen.filter(((entry, _)) => not @in_doubt.has(entry)) == @committed
+  expect Set.of(seen.map(((entry, _)) => entry.actor)).size == seen.size
+  expect file_sizes().all(size => size <= cap)
+}
+
+test "a replay has each committed entry at its position, and no abandoned one" (steps: Steps) {
+  var history = History {}
+  for number, step in steps {
+    match step {
+      :append(writer, length, fault) =>
+        history.append(writer, sized("{number}", length.size), fault)
+      :quit(writer) => history.journals[Int(writer)] = none
+      :power_cut(seed) => history.cut_power(seed)
+      :drop_cache => Fs.drop_cache()
+    }
+
+    history.expect_kept()
+  }
+
+  history.append(:one, sized("last", 40), :no_fault)
+  history.cut_power(0)
+  history.expect_kept()
+}
