@@ -1,7 +1,9 @@
-// Runs the journal on the real disk, with many small entries and with two that each fill 64 MiB.
+// Runs the journal on the real disk: with many small entries, with two that each fill 64 MiB, and
+// with several writers at once.
 import grants
 import io
 import journal { CapOverFolderLimit, Entry, Journal }
+import tasks
 
 fn numbered(number: Int, change_size: Size) -> Entry {
   Entry { actor: number.zero_pad(4), change: "x".repeat(change_size), time: Moment.from_ms(number) }
@@ -28,6 +30,35 @@ fn fill_and_replay(folder: Path, cap: Size, count: Size, size: Size) {
   if sizes.any(file_size => file_size > cap) { panic("a file is over the cap") }
 }
 
+// A writer that's refused its turn tries again. Each needs far fewer tries than this allows.
+fn when_free<T: Owned, E>(work: fn() -> T fails E | io.Error) -> T fails E | io.Error {
+  for _ in 0..100_000 {
+    return work() catch io.Error { reason: :busy, .. } {
+      _ = tasks.sleep(1ms)
+      continue
+    }
+  }
+
+  panic("a writer never got its turn")
+}
+
+// The real lock has to keep out the tasks of one program, and not only other programs.
+fn write_at_once(folder: Path, writers: Size, each_writes: Size) {
+  _ = tasks.map_index(writers, writer => {
+    var audit = when_free(() => Journal.open(grants.writable(folder), 1000))
+    for count in 0..each_writes {
+      _ = when_free(() => audit.append(numbered(writer * each_writes + count, 60)))
+      _ = tasks.sleep(1ms)
+    }
+  })
+
+  var numbers = List<Int>()
+  journal.replay(grants.readable(folder), (entry, _) => numbers.push(entry.time.ms()))
+  if numbers.sorted() != List.filled_by(writers * each_writes, number => number) {
+    panic("the writers' entries were lost or repeated")
+  }
+}
+
 fn is_refused(folder: Path, limit: Size, cap: Size) -> Bool {
   _ = Journal.open(
     grants.writable(folder).with_max_file_size(limit),
@@ -43,6 +74,7 @@ fn main() {
   io.with_temp_folder(temp => {
     fill_and_replay("{temp}/many", cap: 4096, count: 1000, size: 100)
     fill_and_replay("{temp}/large", cap: 64 << 20, count: 2, size: 64 << 20)
+    write_at_once("{temp}/shared", writers: 4, each_writes: 50)
     if not is_refused("{temp}/limit", limit: 99, cap: 100) { panic("a low limit was missed") }
     if is_refused("{temp}/limit", limit: 1 << 56, cap: 1 << 56) { panic("a vast cap was refused") }
   })
