@@ -161,6 +161,8 @@ pub fn Journal.append(edit self, entry: Entry) -> Position
     (fails TooLarge(refusal) and refusal.size == bytes.size) and Journal.commit never called
   }
 
+  claim if succeeds { last Journal.commit returned at and at == result }
+  claim Journal.commit.calls.size <= 1
   claim never uses files except [Journal.commit]
 
   @commit(@reserve(entry))
