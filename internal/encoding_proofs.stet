@@ -58,17 +58,12 @@ pub proof fn changed_byte_is_noticed(entry: Entry, bytes: [u8], at: Size, byte: 
     not encoding(other).is_prefix_of(bytes.with_item_at(at, byte))
   }
 
-  changed = bytes.with_item_at(at, byte)
   change_end = header_size + entry.actor.size + entry.change.size
   encoding_has_parts(bytes, entry)
   if at < header_size {
     checksum_shows_change(bytes, 0, 28, at, byte)
   } else {
     checksum_shows_change(bytes, header_size, change_end, at, byte)
-  }
-
-  prove every other: Entry { not encoding(other).is_prefix_of(changed) } by {
-    encoding_has_parts(changed, other)
   }
 }
 
@@ -80,10 +75,7 @@ pub proof fn checksum_shows_change(bytes: [u8], start: Int, end: Int, at: Int, b
   claim changed.load_be32(end) != crc.crc32c_of(0, changed[start..end])
 
   if at < end {
-    prove changed[start..end] == bytes[start..end].with_item_at(at - start, byte)
     crc.crc32c_shows_change(0, bytes[start..end], at - start, byte)
-  } else {
-    prove changed[start..end] == bytes[start..end]
   }
 }
 

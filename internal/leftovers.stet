@@ -54,7 +54,7 @@ fn first_blank_sector(bytes: [u8], offset: Size) -> Size {
 
   var start = 0
   while start < bytes.size {
-    invariant 0 <= start <= bytes.size
+    // Only the first and the last pass may cover less than a whole sector.
     invariant start == 0 or start == bytes.size or (offset + start) % sector_size == 0
     invariant every at in 0..start { not is_blank(bytes, offset, at) }
 

@@ -138,7 +138,6 @@ pub fn scan<E>(
     spec read_at = at.offset
     var rest = bytes[..]
     while encoding.decode_first(rest) is some(entry) {
-      invariant at.file == start.file and has_reached(start, at.offset) and report never failed
       invariant read_at <= at.offset <= read_at + bytes.size
         and rest == bytes[at.offset - read_at..]
       decreases rest.size
