@@ -47,6 +47,15 @@ pub fn Header.entry_size(self) -> Int { overhead + @actor_size + @change_size }
 
 // Returns the header that `bytes` starts with, or none if it's incomplete or invalid.
 pub fn decode_header(bytes: [u8]) -> Header? {
+  // A real entry's header is always recognized, and tells its size.
+  claim every entry: Entry {
+    if encoding(entry)[..header_size].is_prefix_of(bytes) {
+      result is some(header) and header.entry_size() == encoding(entry).size
+    }
+  } by {
+    encoding_has_parts(encoding(entry), entry)
+  }
+
   if bytes.size < header_size or bytes.load_be32(0) != marker { return none }
   if bytes.load_be32(28) != crc.crc32c(0, bytes[..28]) { return none }
 
