@@ -4,7 +4,7 @@ import system { FakeDisk }
 import tasks
 import ../internal/encoding { encode }
 import ../internal/writing
-import ../journal { Damaged, Entry, MissingFile, Position }
+import ../journal { Damaged, Entry, InDoubt, Journal, MissingFile, Position }
 import ./helpers { file_sizes, open, replayed, sized }
 
 with Fs, Disk, FileInfo, FileControl = FakeDisk.new()
@@ -121,4 +121,30 @@ test "writers and a reader that run at the same time lose and repeat nothing" {
   expect all.sorted_by(entry => entry.time) == entries.flat_map(entry => [entry, entry])
   expect seen.all(part => part == all.first_items(part.size))
   expect file_sizes().all(size => size <= 100)
+}
+
+// Leaves an entry that reads back whole, but that's lost once the system drops its cache.
+fn leave_in_doubt(edit audit: Journal, entry: Entry) {
+  (Fs.failing_syncs, Fs.failing_changes) = (1, [3, 0])
+  expect audit.append(entry) fails InDoubt { .. }
+  (Fs.failing_syncs, Fs.failing_changes) = (0, [])
+  expect replayed().last() == entry
+}
+
+test "a replay doesn't skip the entry that takes the place of one that it saw" {
+  var audit = open(100_000)
+  _ = audit.append(sized("first", 65_536 - 40))
+  leave_in_doubt(edit audit, sized("lost", 40))
+
+  var seen = ""
+  journal.replay(grants.fake_folder().readable, (entry, _) => {
+    if seen.is_empty() {
+      Fs.drop_cache()
+      for later in [a, b] { _ = audit.append(later) }
+    }
+
+    seen.add("{entry.actor} ")
+  })
+
+  expect ["first lost ", "first a b "].has(seen)
 }
