@@ -131,20 +131,40 @@ fn leave_in_doubt(edit audit: Journal, entry: Entry) {
   expect replayed().last() == entry
 }
 
-test "a replay doesn't skip the entry that takes the place of one that it saw" {
-  var audit = open(100_000)
-  _ = audit.append(sized("first", 65_536 - 40))
-  leave_in_doubt(edit audit, sized("lost", 40))
-
-  var seen = ""
+// Replays a journal that ends in an entry in doubt. While `trigger` is being visited, that entry is
+// lost, and `later` are committed.
+fn replayed_while_replacing(edit audit: Journal, trigger: Entry, later: [Entry]) -> List<Entry> {
+  var seen = List<Entry>()
   journal.replay(grants.fake_folder().readable, (entry, _) => {
-    if seen.is_empty() {
+    seen.push(entry)
+    if entry == trigger {
       Fs.drop_cache()
-      for later in [a, b] { _ = audit.append(later) }
+      for replacement in later { _ = audit.append(replacement) }
     }
-
-    seen.add("{entry.actor} ")
   })
 
-  expect ["first lost ", "first a b "].has(seen)
+  seen
+}
+
+test "a replay doesn't skip the entry that takes the place of one that it saw" {
+  (first, lost) = (sized("first", 65_536 - 40), sized("lost", 40))
+  var audit = open(100_000)
+  _ = audit.append(first)
+  leave_in_doubt(edit audit, lost)
+
+  seen = replayed_while_replacing(edit audit, first, [a, b])
+  expect seen == [first, lost] or seen == [first, a, b]
+}
+
+test "wherever an entry is taken back, a replay gives the journal as it was before or after" {
+  end = (1 << each(12..=17)) + each(-1, 0, 1)
+  lost_size = each(50, end / 2, end - 50)
+  (first, lost) = (sized("first", end - lost_size), sized("lost", lost_size))
+  var audit = open(1 << 20)
+  _ = audit.append(first)
+  leave_in_doubt(edit audit, lost)
+
+  next = sized("next", lost_size + each(-1, 0, 1))
+  seen = replayed_while_replacing(edit audit, each(first, lost), [next, b])
+  expect seen == [first, lost] or seen == [first, next, b]
 }
