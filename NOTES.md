@@ -19,7 +19,7 @@
 - Entries are in the order of their commits. Their times are the caller's, and aren't checked.
 - A reservation doesn't hold space on the disk, so its commit can still fail.
 - A writer never waits for another, since that would need a timer as well as the folder.
-- A replay that runs during a commit may see that entry, even if its sync then fails and it's taken back.
+- A replay that runs during a commit may see that entry, even if its sync then fails and it's taken back. It's then the last entry that the replay sees.
 - A replay visits the entries before any damage, and then fails.
 - A writer refuses to open a journal whose newest file is damaged, and leaves that file as it is. To go on, create an empty file with the next number. Writers don't read older files.
 - A rollover whose write fails may leave the new file empty, and the next entry goes there.

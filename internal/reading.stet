@@ -135,6 +135,7 @@ pub fn scan<E>(
     // Each read starts at an entry, so no entry is pieced together from two reads, between which
     // a writer might have replaced an unfinished one.
     bytes = read_from(folder, at, wanted)
+    is_last_read = bytes.size < wanted
     spec read_at = at.offset
     var rest = bytes[..]
     while encoding.decode_first(rest) is some(entry) {
@@ -142,13 +143,17 @@ pub fn scan<E>(
         and rest == bytes[at.offset - read_at..]
       decreases rest.size
 
-      report(entry, at, visit)
+      // Until something follows an entry, a writer may take it back and put another in its place.
+      // The next read couldn't go on from its end, so that read takes the entry again.
       size = encoding.encoded_size(entry)
+      if size == rest.size and not is_last_read { break }
+
+      report(entry, at, visit)
       at.offset += size
       rest = rest[size..]
     }
 
-    if bytes.size < wanted {
+    if is_last_read {
       if not leftovers.is_unfinished_entry(rest, at.offset) { fail Damaged { at } }
       return Scanned { end: at, has_leftovers: not rest.is_empty() }
     }
