@@ -89,6 +89,20 @@ test "a writer notices if its newest file has been cut or removed" {
   expect file_sizes() == [60]
 }
 
+test "a writer doesn't cut into an entry that has taken the place of its own last one" {
+  var one = open(4000)
+  _ = one.append(sized("damaged", 513))
+
+  // This passes for a crash, so the other writer removes the entry. Its own ends a little later.
+  Fs.files["00000001.journal"][512] = 0
+  var other = open(4000)
+  kept = sized("kept", 520)
+  _ = other.append(kept)
+
+  expect one.append(a) == Position { file: 1, offset: 520 }
+  expect replayed() == [kept, a]
+}
+
 fn append_when_free(entry: Entry) {
   loop {
     var audit = open(100) catch io.Error { reason: :busy, .. } {
