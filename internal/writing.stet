@@ -129,8 +129,11 @@ pub fn Turn.catch_up(self, known: Position) -> Position {
 }
 
 fn Turn.recover_from(self, start: Position) -> Position {
-  // A repair only ever cuts what follows the whole entries that it has just read.
-  claim before Turn.cut(_, at) { last reading.scan returned scanned and at == scanned.end }
+  // A repair only ever cuts what follows the whole entries that a replay of the file would find.
+  claim before Turn.cut(_, at) {
+    last reading.scan(_, from, _) returned scanned and from.offset == 0 and at == scanned.end
+  }
+
   claim if succeeds {
     last reading.scan returned scanned
       and result == scanned.end
