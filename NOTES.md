@@ -21,7 +21,7 @@
 - A writer never waits for another, since that would need a timer as well as the folder.
 - A replay that runs during a commit may see that entry, even if its sync then fails and it's taken back. It's then the last entry that the replay sees.
 - A replay visits the entries before any damage, and then fails.
-- A writer refuses to open a journal whose newest file is damaged, and leaves that file as it is. To go on, create an empty file with the next number. Writers don't read older files.
+- A writer refuses to open a journal whose newest file is damaged, and leaves that file as it is. One that's already open only rereads the file for a repair, and then refuses too. To go on, create an empty file with the next number. Writers don't read older files.
 - A rollover whose write fails may leave the new file empty, and the next entry goes there.
 - After an interrupted commit, the next writer replaces the newest file with a copy, and needs room for that. Until then journal.lock may hold one byte, and it's otherwise empty.
 - The cap can be raised between runs. It can only be lowered as far as the largest file in the folder.

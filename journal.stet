@@ -126,6 +126,9 @@ pub fn Journal.commit(edit self, take reservation: Reservation) -> Position
     @end == old @end
   }
 
+  // Nor is such an entry cut off, even if it now looks like a crash's leftovers.
+  claim before writing.Turn.cut(_, at) { (at.file, at.offset) >= (old @end.file, old @end.offset) }
+
   // A write that isn't committed is taken back, unless the caller is told that it's in doubt.
   claim if fails and not fails InDoubt(_) {
     not grants.File.write_at called

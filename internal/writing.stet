@@ -100,15 +100,11 @@ pub fn Turn.check_folder_limit(self, cap: Size) {
   }
 }
 
-// Settles any append that was interrupted, and returns where the journal's last entry ends.
-pub fn Turn.recover(self) -> Position {
-  file = reading.newest_file(@folder.readable) else return Position { file: 1, offset: 0 }
-  @recover_from(Position { file, offset: 0 })
-}
-
-// Does the same for a writer whose last turn ended at `known`, without reading what it has seen.
+// Returns where the journal ends, for a writer whose last turn ended at `known`. Unless there's
+// something to repair, it doesn't read what that writer has seen.
 pub fn Turn.catch_up(self, known: Position) -> Position {
   claim if succeeds { (result.file, result.offset) >= (known.file, known.offset) }
+  claim never uses files except [files.read, Turn.recover]
 
   // The order matters, since files are archived oldest first, and without a turn. If the known file
   // is still there after the next one wasn't, then the next one can't have been archived.
@@ -116,25 +112,26 @@ pub fn Turn.catch_up(self, known: Position) -> Position {
     known.file.checked_add(1) is some(next) and @folder.readable.exists(layout.file_name(next))
   stat = @folder.readable.stat(layout.file_name(known.file))
 
-  if stat is some(newest) and not has_rolled_over {
-    if newest.size == known.offset and not @is_marked() { return known }
-    if newest.size >= known.offset { return @recover_from(known) }
-    fail Damaged { at: Position { file: known.file, offset: Size(newest.size) } }
+  if stat is some(newest) and not has_rolled_over and not @is_marked() {
+    if newest.size == known.offset { return known }
+    if newest.size > known.offset {
+      Scanned { end, has_leftovers } = reading.scan(@folder.readable, known, (_, _) => {})
+      if not has_leftovers { return end }
+    }
   }
 
-  // Older files may have been archived, but the journal never goes backward.
-  end = @recover()
-  if (end.file, end.offset) < (known.file, known.offset) { fail MissingFile { file: known.file } }
-  end
+  @recover(known)
 }
 
-fn Turn.recover_from(self, start: Position) -> Position {
+// Settles any append that was interrupted, and returns where the journal's last entry ends. Older
+// files may have been archived, but it fails if the journal ends before `known`.
+pub fn Turn.recover(self, known: Position = layout.beginning) -> Position {
   // A repair only ever cuts what follows the whole entries that a replay of the file would find.
   claim before Turn.cut(_, at) {
     last reading.scan(_, from, _) returned scanned and from.offset == 0 and at == scanned.end
   }
 
-  claim if succeeds {
+  claim if succeeds and not last reading.newest_file returned none {
     last reading.scan returned scanned
       and result == scanned.end
       and (not scanned.has_leftovers or Turn.cut(end: result) returned _)
@@ -148,13 +145,26 @@ fn Turn.recover_from(self, start: Position) -> Position {
     grants.Writable.save_with,
   ]
 
-  Scanned { end, has_leftovers } = reading.scan(@folder.readable, start, (_, _) => {})
-  if has_leftovers or @is_marked() { @repair(start, end) } else { end }
+  file = reading.newest_file(@folder.readable) else {
+    if known == layout.beginning { return known }
+    fail MissingFile { file: known.file }
+  }
+
+  if file < known.file { fail MissingFile { file: known.file } }
+  Scanned { end, has_leftovers } = @scan_whole(file, known)
+  if has_leftovers or @is_marked() { @repair(end, known) } else { end }
 }
 
-// Leaves the newest file with just its whole entries, and all of those on the disk. A scan from
-// `start` found that they end at `end`, and the result is where they end now.
-fn Turn.repair(self, start: Position, end: Position) -> Position {
+// This doesn't start at `known`, which is in the middle of an entry if the file has been replaced.
+fn Turn.scan_whole(self, file: FileNumber, known: Position) -> Scanned {
+  scanned = reading.scan(@folder.readable, Position { file, offset: 0 }, (_, _) => {})
+  if file == known.file and scanned.end.offset < known.offset { fail Damaged { at: scanned.end } }
+  scanned
+}
+
+// Leaves the newest file with just its whole entries, and all of those on the disk. A scan found
+// that they end at `end`, and the result is where they end now.
+fn Turn.repair(self, end: Position, known: Position) -> Position {
   // The mark is there before anything changes, and stays until the copy has replaced the file.
   claim before Turn.cut(_, _) { has_mark() }
   claim before grants.Writable.save_with(_, name, _) {
@@ -171,7 +181,7 @@ fn Turn.repair(self, start: Position, end: Position) -> Position {
   @folder.save_with(name, add => @folder.readable.read_with(name, bytes => add(bytes)))
 
   // They can also turn to zeros at any time, so the copy may not have an entry that the scan saw.
-  copied = reading.scan(@folder.readable, start, (_, _) => {})
+  copied = @scan_whole(end.file, known)
   if copied.has_leftovers { @cut(copied.end) }
   @unmark()
   copied.end

@@ -87,6 +87,8 @@ test "a writer notices if its newest file has been cut or removed" {
   grants.fake_folder().remove("00000002.journal")
   expect audit.append(a) fails MissingFile { file: 2 }
   expect file_sizes() == [60]
+  grants.fake_folder().remove("00000001.journal")
+  expect audit.append(a) fails MissingFile { file: 2 }
 }
 
 test "a writer doesn't cut into an entry that has taken the place of its own last one" {
@@ -101,6 +103,20 @@ test "a writer doesn't cut into an entry that has taken the place of its own las
 
   expect one.append(a) == Position { file: 1, offset: 520 }
   expect replayed() == [kept, a]
+}
+
+test "a writer that has to repair reports damage to its own entries, and leaves them as they are" {
+  var audit = open(4000)
+  for entry in [a, sized("last", 473)] { _ = audit.append(entry) }
+
+  // To any other writer, the second of these changes would pass for a crash.
+  (changed, offset) = each((0, 0), (512, 40))
+  Fs.files["00000001.journal"][changed] = 0
+  Fs.write_file("journal.lock", [0])
+  damaged = Fs.files["00000001.journal"]
+
+  expect audit.append(b) fails Damaged { at: Position { file: 1, offset } }
+  expect Fs.files["00000001.journal"] == damaged
 }
 
 fn append_when_free(entry: Entry) {
