@@ -122,6 +122,12 @@ test "a file of something else is damage" {
   expect_damage("This text is long enough to have held an entry's header.", 0)
 }
 
+test "even if it's too short for a header, or is followed by a blank sector" {
+  expect_damage("cleared\n", 0)
+  expect_damage(concat([encode(a), "\n"]), 40)
+  expect_damage(concat([encode(sized("kept", 504)), "cleared\n", List.filled(600, u8(0))]), 504)
+}
+
 test "an empty file with the next number lets a damaged journal go on" {
   expect_damage(encode(a)[1..] + encode(b), 0)
   Fs.write_file("00000002.journal", [])
