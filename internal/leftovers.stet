@@ -9,7 +9,7 @@ part leftovers_laws
 import crc
 import ./encoding {
   Entry, checksum_shows_change, checksum_size, decode_header, encoding, encoding_has_parts,
-  header_size,
+  header_size, marker,
 }
 
 const sector_size = 512
@@ -22,6 +22,14 @@ pub fn is_unfinished_entry(bytes: [u8], offset: Size) -> Bool {
       bytes.size <= header.entry_size()
     } else {
       every start in 0..bytes.size { decode_header(bytes[start..]) is none }
+    }
+  }
+
+  // However little there is, it starts as every entry does, until it meets a blank sector.
+  claim if result {
+    every at in 0..min(4, bytes.size) {
+      bytes[at] == big_endian_bytes(Int(marker), 4)[at]
+        or any lost in 0..=at { is_blank(bytes, offset, lost) }
     }
   }
 
