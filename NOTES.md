@@ -4,7 +4,7 @@
 - **Is an entry just an actor, a change and a time?** SPEC.md says "such as". It has those three for now, and anything else can go in the change's text.
 - **Should the caller have to state the cap?** A granted folder doesn't tell its limit, so `open` takes the cap too. It lowers the folder's limit to the cap, and refuses a cap that's above that limit.
 - **What if the disk won't let a failed write be taken back?** Then "no bytes on disk" can't be kept. The commit fails with `InDoubt`, and the next open or commit keeps the entry if it's whole, and otherwise removes it. An append that a crash interrupts is settled in the same way.
-- **May the end of the newest file be deleted when it looks like a crash?** It is for now, if it's an entry that stops early, or if all that it has in one 512-byte sector is zeros, every byte of a checksum before that sector is right, and no later entry is found. Damage that looks just like that is taken for a crash too. Even one changed byte can look so, as when it zeroes the last nonzero byte that the entry has in a sector, or the entry's text fills a sector with NULs. A crash could leave the very same bytes.
+- **May the end of the newest file be deleted when it looks like a crash?** It is for now, if whatever is left of its first four bytes is an entry's marker, and either it stops early, or all that it has in one 512-byte sector is zeros, every byte of a checksum before that sector is right, and no later entry is found. Damage that looks just like that is taken for a crash too. Even one changed byte can look so, as when it zeroes the last nonzero byte that the entry has in a sector, or the entry's text fills a sector with NULs. A crash could leave the very same bytes.
 
 ## Rules that must always hold
 1. What I append is what I read back, in the same order, and two different entries never look alike on disk.

@@ -42,9 +42,10 @@ pub fn is_unfinished_entry(bytes: [u8], offset: Size) -> Bool {
     }
   }
 
+  intact = bytes[..first_blank_sector(bytes, offset)]
+  if not marker.be_bytes().starts_with(intact.first_items(4)) { return false }
   if bytes.size < header_size { return true }
 
-  intact = bytes[..first_blank_sector(bytes, offset)]
   if decode_header(bytes) is some(header) {
     size = header.entry_size()
     return bytes.size < size or (bytes.size == size and stops_early(intact, header_size, size))

@@ -115,8 +115,13 @@ pub fn Turn.catch_up(self, known: Position) -> Position {
   if stat is some(newest) and not has_rolled_over and not @is_marked() {
     if newest.size == known.offset { return known }
     if newest.size > known.offset {
-      Scanned { end, has_leftovers } = reading.scan(@folder.readable, known, (_, _) => {})
-      if not has_leftovers { return end }
+      // If the file has been replaced, `known` may be in the middle of an entry. So only a scan of
+      // the whole file can say that something is damage or leftovers.
+      scanned = reading.scan(@folder.readable, known, (_, _) => {}) catch Damaged(_) {
+        return @recover(known)
+      }
+
+      if not scanned.has_leftovers { return scanned.end }
     }
   }
 
@@ -155,7 +160,7 @@ pub fn Turn.recover(self, known: Position = layout.beginning) -> Position {
   if has_leftovers or @is_marked() { @repair(end, known) } else { end }
 }
 
-// This doesn't start at `known`, which is in the middle of an entry if the file has been replaced.
+// Scans a file from its start, and fails if its whole entries end before `known`.
 fn Turn.scan_whole(self, file: FileNumber, known: Position) -> Scanned {
   scanned = reading.scan(@folder.readable, Position { file, offset: 0 }, (_, _) => {})
   if file == known.file and scanned.end.offset < known.offset { fail Damaged { at: scanned.end } }

@@ -95,13 +95,16 @@ test "a writer doesn't cut into an entry that has taken the place of its own las
   var one = open(4000)
   _ = one.append(sized("damaged", 513))
 
-  // This passes for a crash, so the other writer removes the entry. Its own ends a little later.
+  // This passes for a crash, so the other writer removes the entry. Its own ends later.
   Fs.files["00000001.journal"][512] = 0
   var other = open(4000)
-  kept = sized("kept", 520)
+  size = each(514, 521, 600)
+
+  // With the marker in its text, what's past the first writer's end can look like leftovers.
+  kept = Entry { ..a, change: each("x", "AUD1").repeat(size).first_bytes(size - 37) }
   _ = other.append(kept)
 
-  expect one.append(a) == Position { file: 1, offset: 520 }
+  expect one.append(a) == Position { file: 1, offset: size }
   expect replayed() == [kept, a]
 }
 
