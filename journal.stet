@@ -53,6 +53,26 @@ pub fn Journal.open(take folder: grants.Writable, cap: Size) -> Journal
     writing.Turn.recover,
   ]
 
+  // Nothing is removed, renamed or added to, whichever helper might do it.
+  claim before grants.File.write_at(_, _, data) { data.is_empty() }
+  claim never uses files except [
+    files.read,
+    grants.Writable.make_folders,
+    grants.Writable.with_open,
+    grants.Writable.save_with,
+    grants.File.lock,
+    grants.File.write_at,
+    grants.File.resize,
+    grants.File.sync,
+  ]
+
+  claim never uses grants.Writable.save_with except [writing.Turn.repair]
+  claim never uses grants.File.resize except [
+    writing.Turn.mark,
+    writing.Turn.unmark,
+    writing.Turn.cut,
+  ]
+
   // With this limit, the folder itself would refuse a write that went past the cap.
   capped = folder.with_max_file_size(cap)
   capped.make_folders(".")
@@ -140,6 +160,24 @@ pub fn Journal.commit(edit self, take reservation: Reservation) -> Position
   claim before writing.Turn.catch_up(_, _) { writing.has_lock() }
   claim before writing.Turn.write_entry(_, _, _) { writing.has_lock() and writing.is_settled() }
   claim never uses files except [writing.in_turn, writing.Turn.catch_up, writing.Turn.write_entry]
+
+  // No helper adds to a file except by that one write, or removes or renames one.
+  claim never uses files except [
+    files.read,
+    grants.Writable.with_open,
+    grants.Writable.save_with,
+    grants.File.lock,
+    grants.File.write_at,
+    grants.File.resize,
+    grants.File.sync,
+  ]
+
+  claim never uses grants.Writable.save_with except [writing.Turn.repair]
+  claim never uses grants.File.resize except [
+    writing.Turn.mark,
+    writing.Turn.unmark,
+    writing.Turn.cut,
+  ]
 
   Reservation { bytes } = take reservation
   at = writing.in_turn(@folder, turn => {

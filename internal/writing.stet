@@ -66,9 +66,13 @@ pub fn in_turn<T: Owned, E>(folder: grants.Writable, work: fn(Turn) -> T fails E
   })
 }
 
-// Whether the lock has been taken. It's then held until the turn ends.
+// Whether the lock has been taken, and its file hasn't been closed, which would release it.
 pub spec fn has_lock() -> Bool {
-  last grants.File.lock(file, mode) returned _ and mode is :exclusive and name_of(file) == lock_name
+  last grants.File.lock(file, mode) returned _
+    and mode is :exclusive
+    and name_of(file) == lock_name
+    and grants.Writable.with_open(name: lock_name) never returned _
+    and grants.Writable.with_open(name: lock_name) never failed
 }
 
 // Whether the mark has been set, and not cleared since.
@@ -83,8 +87,23 @@ pub spec fn is_settled() -> Bool {
     or last reading.newest_file returned none
 }
 
-fn Turn.is_marked(self) -> Bool { @lock.size() > 0 }
-fn Turn.mark(self) { @lock.resize(1) }
+fn Turn.is_marked(self) -> Bool {
+  claim if succeeds {
+    last grants.File.size(file) returned size
+      and name_of(file) == name_of(@lock)
+      and result == (size > 0)
+  }
+
+  @lock.size() > 0
+}
+
+fn Turn.mark(self) {
+  claim if succeeds {
+    last grants.File.resize(file, size) returned _ and name_of(file) == name_of(@lock) and size > 0
+  }
+
+  @lock.resize(1)
+}
 
 // A failure here isn't the append's, and a mark that stays only costs a needless repair.
 fn Turn.unmark(self) {
@@ -134,6 +153,10 @@ pub fn Turn.recover(self, known: Position = layout.beginning) -> Position {
   // A repair only ever cuts what follows the whole entries that a replay of the file would find.
   claim before Turn.cut(_, at) {
     last reading.scan(_, from, _) returned scanned and from.offset == 0 and at == scanned.end
+  }
+
+  claim before Turn.cut(_, at) {
+    last reading.newest_file returned some(file) and at.file == file
   }
 
   claim if succeeds and not last reading.newest_file returned none {
