@@ -99,6 +99,26 @@ test "a changed byte is taken for a crash if it leaves a sector blank, or the te
   expect replayed() == []
 }
 
+// NOTES.md asks about this too. A power cut in one large entry could have left the same bytes.
+test "zeros from an entry's start to the file's end are taken for a crash, whatever they cover" {
+  var audit = open(8000)
+  for _ in 0..100 { _ = audit.append(sized("a", 64)) }
+
+  kept = each(0, 64)
+  Fs.write_file(first_file, zeroed(Fs.files[first_file], kept * 64, 6400))
+  expect replayed().size == kept
+  _ = open(8000)
+  expect file_sizes() == [kept * 64]
+}
+
+// And about this, which errs the other way.
+test "a crash is taken for damage if it loses a header, and the entry's text has another" {
+  headers = List.filled_by(128, n => encode(Entry { ..a, time: Moment.epoch() + 1us * n }))
+  quoted = headers.filter_map(bytes => bytes[..32].utf8())[0]
+  bytes = encode(Entry { ..a, change: "x".repeat(512) + quoted })
+  expect_damage(zeroed(bytes, 0, 512), 0)
+}
+
 test "a lost sector is damage if another entry was begun after it" {
   bytes = encode(sized("first", 512)) + encode(sized("second", 1024)) + encode(a)
   (from, to) = each((512, 1024), (1024, 1536), (1024, 2048))
@@ -126,6 +146,15 @@ test "even if it's too short for a header, or is followed by a blank sector" {
   expect_damage("cleared\n", 0)
   expect_damage(concat([encode(a), "\n"]), 40)
   expect_damage(concat([encode(sized("kept", 504)), "cleared\n", List.filled(600, u8(0))]), 504)
+}
+
+// NOTES.md asks about this.
+test "a writer that's open doesn't notice damage, and no replay reaches what it commits after it" {
+  var audit = open(4000)
+  _ = audit.append(a)
+  Fs.files[first_file][33] ^= 1
+  expect audit.append(b) == Position { file: 1, offset: 40 }
+  expect replayed() fails Damaged { at: Position { file: 1, offset: 0 } }
 }
 
 test "an empty file with the next number lets a damaged journal go on" {
