@@ -71,6 +71,21 @@ test "a commit that runs out of time while it syncs leaves nothing" {
   expect stored_bytes() == 700
 }
 
+test "so does one that's canceled while it syncs" {
+  var audit = open(2000)
+  _ = audit.append(first)
+  simulate(replay: "slow(Disk.sync_yielding, 1, 500ms)", () => {
+    _ = tasks.race(() => { _ = try_append(edit audit, last) }, () => { _ = tasks.sleep(100ms) })
+  })
+
+  expect stored_bytes() == 700
+}
+
+test "an open that can't check the folder's limit fails" {
+  Disk.write_at.answer_next(:failed(:other))
+  expect open(2000) fails io.Error { reason: :other, .. }
+}
+
 test "a write that can't be taken back is in doubt, until the next commit settles it" {
   var audit = open(2000)
   _ = audit.append(first)
