@@ -91,7 +91,7 @@ test "a lost sector is still taken for a crash if it held just the end of a chec
   expect Fs.files[first_file] == encode(kept)
 }
 
-// NOTES.md asks about these two. A crash could have left the very same bytes.
+// A crash could have left the very same bytes.
 test "a changed byte is taken for a crash if it leaves a sector blank, or the text fills one" {
   nuls = Entry { actor: "ann", change: "\0".repeat(1024), time: Moment.epoch() }
   (entry, changed) = each((sized("a", 513), 512), (nuls, 32))
@@ -99,7 +99,7 @@ test "a changed byte is taken for a crash if it leaves a sector blank, or the te
   expect replayed() == []
 }
 
-// NOTES.md asks about this too. A power cut in one large entry could have left the same bytes.
+// A power cut in one large entry could have left the same bytes.
 test "zeros from an entry's start to the file's end are taken for a crash, whatever they cover" {
   var audit = open(8000)
   for _ in 0..100 { _ = audit.append(sized("a", 64)) }
@@ -111,7 +111,7 @@ test "zeros from an entry's start to the file's end are taken for a crash, whate
   expect file_sizes() == [kept * 64]
 }
 
-// And about this, which errs the other way.
+// This errs the other way, which is better than deleting real damage.
 test "a crash is taken for damage if it loses a header, and the entry's text has another" {
   headers = List.filled_by(128, n => encode(Entry { ..a, time: Moment.epoch() + 1us * n }))
   quoted = headers.filter_map(bytes => bytes[..32].utf8())[0]
@@ -148,7 +148,6 @@ test "even if it's too short for a header, or is followed by a blank sector" {
   expect_damage(concat([encode(sized("kept", 504)), "cleared\n", List.filled(600, u8(0))]), 504)
 }
 
-// NOTES.md asks about this.
 test "a writer that's open doesn't notice damage, and no replay reaches what it commits after it" {
   var audit = open(4000)
   _ = audit.append(a)
