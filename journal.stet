@@ -20,6 +20,9 @@ pub type FileNumber = layout.FileNumber
 // Where an entry starts, as a file's number and an offset into that file.
 pub type Position = layout.Position
 
+// Some bytes of a file, as its number, the offset at which they start, and how many there are.
+pub type Span = layout.Span
+
 pub type TooLarge = layout.TooLarge
 pub type InDoubt = writing.InDoubt
 pub type OutOfFileNumbers = layout.OutOfFileNumbers
@@ -227,4 +230,13 @@ pub fn replay<E>(
   claim if succeeds { reading.replay(from_file: from_file) returned _ } except [visit]
 
   reading.replay(folder, from_file, visit)
+}
+
+// Returns the bytes that a replay passes over at the end of the newest file, if there are any.
+// They're taken for what a crash left, though beside a writer they may be an append under way.
+pub fn passed_over(folder: grants.Readable) -> Span? fails Damaged | MissingFile | io.Error
+    uses files.read {
+  claim if succeeds { last reading.passed_over returned span and result == span }
+
+  reading.passed_over(folder)
 }

@@ -5,6 +5,9 @@ pub type FileNumber = Int where it >= 1
 // A place in the journal, as a file's number and an offset into that file.
 pub data Position { file: FileNumber, offset: Size }
 
+// The `size` bytes of a file that start at `offset`.
+pub data Span { file: FileNumber, offset: Size, size: Size }
+
 // Where a new journal's first entry goes.
 pub const beginning = Position { file: 1, offset: 0 }
 

@@ -3,7 +3,7 @@
 import grants
 import io
 import ./encoding { Entry }
-import ./layout { FileNumber, Position }
+import ./layout { FileNumber, Position, Span }
 import ./leftovers
 
 // What's at this position isn't an entry, and isn't what an interrupted append leaves.
@@ -52,7 +52,7 @@ pub fn replay<E>(folder: grants.Readable, from_file: FileNumber, visit: fn(Entry
         newest >= from_file
           and scan.calls.size == newest - from_file + 1
           and every scan(_, _, _) returned scanned {
-            scanned.end.file == newest or (scanned.end.offset > 0 and not scanned.has_leftovers)
+            scanned.end.file == newest or (scanned.end.offset > 0 and not scanned.has_leftovers())
           }
       } else {
         from_file == 1
@@ -70,14 +70,42 @@ pub fn replay<E>(folder: grants.Readable, from_file: FileNumber, visit: fn(Entry
     scanned = scan(folder, Position { file, offset: 0 }, visit)
 
     // A writer only moves on from a file that has at least one entry, and nothing after its last.
-    is_complete = scanned.end.offset > 0 and not scanned.has_leftovers
+    is_complete = scanned.end.offset > 0 and not scanned.has_leftovers()
     if file < newest and not is_complete { fail Damaged { at: scanned.end } }
   }
 }
 
-// `end` is where a file's last whole entry ends, and `has_leftovers` says whether an unfinished
-// one follows it.
-pub data Scanned { end: Position, has_leftovers: Bool }
+pub fn passed_over(folder: grants.Readable) -> Span? {
+  // The answer is all that follows the newest file's whole entries, and none if that's nothing.
+  claim if succeeds {
+    last newest_file returned found
+      and if found is some(file) {
+        last scan(_, start, _) returned scanned
+          and start == Position { file, offset: 0 }
+          and if scanned.leftover_size == 0 {
+            result is none
+          } else {
+            result == Span { file, offset: scanned.end.offset, size: scanned.leftover_size }
+          }
+      } else {
+        result is none
+      }
+  }
+
+  file = try newest_file(folder)
+  scan(folder, Position { file, offset: 0 }, (_, _) => {}).leftovers()
+}
+
+// `end` is where a file's last whole entry ends, and `leftover_size` is how many bytes of an
+// unfinished one follow it.
+pub data Scanned { end: Position, leftover_size: Size }
+
+pub fn Scanned.has_leftovers(self) -> Bool { @leftover_size > 0 }
+
+pub fn Scanned.leftovers(self) -> Span? {
+  if not @has_leftovers() { return none }
+  Span { file: @end.file, offset: @end.offset, size: @leftover_size }
+}
 
 // Passes `visit` each whole entry from `start` to the end of that file.
 pub fn scan<E>(
@@ -101,7 +129,7 @@ pub fn scan<E>(
     has_reached(start, result.end.offset) and every contents: List<u8> {
       if holds(start.file, contents) and start.offset <= contents.size {
         result.end.offset <= contents.size
-          and result.has_leftovers == (result.end.offset < contents.size)
+          and result.leftover_size == contents.size - result.end.offset
           and encoding.decode_first(contents[result.end.offset..]) is none
           and leftovers.is_unfinished_entry(contents[result.end.offset..], result.end.offset)
       }
@@ -155,7 +183,7 @@ pub fn scan<E>(
 
     if is_last_read {
       if not leftovers.is_unfinished_entry(rest, at.offset) { fail Damaged { at } }
-      return Scanned { end: at, has_leftovers: not rest.is_empty() }
+      return Scanned { end: at, leftover_size: rest.size }
     }
 
     if rest.size == bytes.size { wanted *= 2 }

@@ -140,7 +140,7 @@ pub fn Turn.catch_up(self, known: Position) -> Position {
         return @recover(known)
       }
 
-      if not scanned.has_leftovers { return scanned.end }
+      if not scanned.has_leftovers() { return scanned.end }
     }
   }
 
@@ -162,7 +162,7 @@ pub fn Turn.recover(self, known: Position = layout.beginning) -> Position {
   claim if succeeds and not last reading.newest_file returned none {
     last reading.scan returned scanned
       and result == scanned.end
-      and (not scanned.has_leftovers or Turn.cut(end: result) returned _)
+      and (not scanned.has_leftovers() or Turn.cut(end: result) returned _)
   }
 
   claim never uses files except [
@@ -179,8 +179,8 @@ pub fn Turn.recover(self, known: Position = layout.beginning) -> Position {
   }
 
   if file < known.file { fail MissingFile { file: known.file } }
-  Scanned { end, has_leftovers } = @scan_whole(file, known)
-  if has_leftovers or @is_marked() { @repair(end, known) } else { end }
+  scanned = @scan_whole(file, known)
+  if scanned.has_leftovers() or @is_marked() { @repair(scanned.end, known) } else { scanned.end }
 }
 
 // Scans a file from its start, and fails if its whole entries end before `known`.
@@ -210,7 +210,7 @@ fn Turn.repair(self, end: Position, known: Position) -> Position {
 
   // They can also turn to zeros at any time, so the copy may not have an entry that the scan saw.
   copied = @scan_whole(end.file, known)
-  if copied.has_leftovers { @cut(copied.end) }
+  if copied.has_leftovers() { @cut(copied.end) }
   @unmark()
   copied.end
 }

@@ -1,5 +1,5 @@
 import grants
-import ../journal { Entry, FileNumber, Journal }
+import ../journal { Entry, FileNumber, Journal, Span }
 
 // Returns an entry whose encoding takes `size` bytes, and which `label` tells apart from others.
 pub fn sized(label: Str, size: Size) -> Entry {
@@ -15,6 +15,8 @@ pub fn replayed(from_file: FileNumber = 1) -> List<Entry> {
   journal.replay(grants.fake_folder().readable, from_file, (entry, _) => entries.push(entry))
   entries
 }
+
+pub fn passed_over() -> Span? { journal.passed_over(grants.fake_folder().readable) }
 
 pub fn open(cap: Size) -> Journal {
   Journal.open(grants.fake_folder().with_max_file_size(cap), cap)

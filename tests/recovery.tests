@@ -1,7 +1,7 @@
 import system { FakeDisk }
 import ../internal/encoding { encode }
 import ../journal { Damaged, Entry, Position }
-import ./helpers { file_sizes, open, replayed, sized }
+import ./helpers { file_sizes, open, passed_over, replayed, sized }
 
 with Fs, Disk, FileInfo, FileControl = FakeDisk.new()
 
@@ -14,10 +14,11 @@ fn zeroed(take bytes: List<u8>, from: Size, to: Size) -> List<u8> {
   bytes
 }
 
-// Expects a replay and an open to report the damage, and to leave the file as it is.
+// Expects both readers and an open to report the damage, and to leave the file as it is.
 fn expect_damage(bytes: [u8], offset: Size) {
   Fs.write_file(first_file, bytes)
   expect replayed() fails Damaged { at: Position { file: 1, offset } }
+  expect passed_over() fails Damaged { at: Position { file: 1, offset } }
   expect open(4000) fails Damaged { at: Position { file: 1, offset } }
   expect Fs.files[first_file] == bytes
 }
