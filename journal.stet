@@ -9,6 +9,7 @@ import io
 import ./internal/encoding
 import ./internal/layout
 import ./internal/reading
+import ./internal/records
 import ./internal/writing { is_numbered }
 
 // Who acted, what changed, and when.
@@ -239,4 +240,12 @@ pub fn passed_over(folder: grants.Readable) -> Span? fails Damaged | MissingFile
   claim if succeeds { last reading.passed_over returned span and result == span }
 
   reading.passed_over(folder)
+}
+
+// Returns the records of the bytes that repairs have removed, ordered by file, then offset, then
+// size. A record can't say whether its bytes were a crash's leftovers or committed entries.
+pub fn removals(folder: grants.Readable) -> List<Span> fails io.Error uses files.read {
+  claim if succeeds { last records.list returned listed and result == listed }
+
+  records.list(folder)
 }

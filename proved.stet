@@ -1,6 +1,7 @@
 // Laws that take more than one call to state. The package's users can't import this file.
 import ./internal/encoding { Entry, changed_byte_is_noticed, decode_first, encode, encoded_size }
-import ./internal/layout { FileNumber, file_name, file_number }
+import ./internal/layout { FileNumber, Span, file_name, file_number }
+import ./internal/records { record_name, recorded_span }
 
 // Decoding an encoded entry gives back the same entry, whatever bytes come after it.
 pub fn decodes_to_same_entry(entry: Entry, later: [u8]) -> Bool {
@@ -36,4 +37,18 @@ pub fn name_gives_back_number(file: FileNumber) -> Bool {
   claim result
 
   file_number(file_name(file)) == file
+}
+
+// A record is nothing but its name, so that has to give back all three numbers.
+pub fn name_gives_back_span(removed: Span) -> Bool {
+  claim result
+
+  recorded_span(record_name(removed)) == removed
+}
+
+// A record is never taken for a journal file.
+pub fn record_has_no_file_number(removed: Span) -> Bool {
+  claim result
+
+  file_number(record_name(removed)) is none
 }

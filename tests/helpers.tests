@@ -18,6 +18,8 @@ pub fn replayed(from_file: FileNumber = 1) -> List<Entry> {
 
 pub fn passed_over() -> Span? { journal.passed_over(grants.fake_folder().readable) }
 
+pub fn removals() -> List<Span> { journal.removals(grants.fake_folder().readable) }
+
 pub fn open(cap: Size) -> Journal {
   Journal.open(grants.fake_folder().with_max_file_size(cap), cap)
 }

@@ -3,7 +3,7 @@ import io
 import system { FakeDisk }
 import ../internal/encoding { encode }
 import ../journal { Entry, FileNumber, Span }
-import ./helpers { file_sizes, open, passed_over, replayed }
+import ./helpers { file_sizes, open, passed_over, removals, replayed }
 
 with Fs, Disk, FileInfo, FileControl = FakeDisk.new()
 
@@ -31,6 +31,7 @@ test "an auditor can ask what a replay passes over, and that changes nothing" {
   (files, changes) = (Fs.files, Fs.changes_tried)
   expect replayed().size == 40
   expect passed_over() == span(1, 4000, 6000)
+  expect removals() == []
   expect Fs.files == files and Fs.changes_tried == changes
 
   _ = open(cap)
@@ -63,4 +64,20 @@ test "a disk error doesn't pass for nothing being passed over" {
   Fs.failing_calls = [each(0..12)]
   answer = passed_over() catch io.Error(_) { return }
   expect answer == span(1, 0, 50)
+}
+
+test "records are in the order of their numbers, and other files are ignored" {
+  for numbers in ["10-0-1", "2-100-5", "2-20-100", "2-20-9", "02-20-9"] {
+    Fs.write_file("removed-{numbers}", [])
+  }
+
+  expect removals() == [span(2, 20, 9), span(2, 20, 100), span(2, 100, 5), span(10, 0, 1)]
+  expect replayed() == []
+}
+
+test "a disk error doesn't pass for there being no records" {
+  Fs.write_file("removed-1-0-50", [])
+  Fs.failing_calls = [each(0..6)]
+  listed = removals() catch io.Error(_) { return }
+  expect listed == [span(1, 0, 50)]
 }

@@ -5,7 +5,7 @@ import tasks
 import ../internal/encoding { encode }
 import ../internal/writing
 import ../journal { Damaged, Entry, InDoubt, Journal, MissingFile, Position }
-import ./helpers { file_sizes, open, passed_over, replayed, sized }
+import ./helpers { file_sizes, open, passed_over, removals, replayed, sized }
 
 with Fs, Disk, FileInfo, FileControl = FakeDisk.new()
 
@@ -37,7 +37,7 @@ test "during another's turn, a writer is refused and a reader isn't" {
     expect audit.append(b) fails io.Error { reason: :busy, .. }
     expect open(100) fails io.Error { reason: :busy, .. }
     expect replayed() == [a]
-    expect passed_over() is none
+    expect passed_over() is none and removals() == []
   })
 
   expect audit.append(b) == Position { file: 1, offset: 40 }
