@@ -2,7 +2,7 @@ import grants
 import io
 import system { FakeDisk }
 import ../internal/encoding { encode }
-import ../journal { Entry, FileNumber, Span }
+import ../journal { Entry, FileNumber, Position, Span }
 import ./helpers { file_sizes, open, passed_over, removals, replayed }
 
 with Fs, Disk, FileInfo, FileControl = FakeDisk.new()
@@ -80,4 +80,15 @@ test "a disk error doesn't pass for there being no records" {
   Fs.failing_calls = [each(0..6)]
   listed = removals() catch io.Error(_) { return }
   expect listed == [span(1, 0, 50)]
+}
+
+test "an open that removes committed entries leaves a record, which later ones keep" {
+  commit_and_zero_from(4000)
+  var audit = open(cap)
+  expect removals() == [span(1, 4000, 6000)]
+  expect audit.append(entry) == Position { file: 1, offset: 4000 }
+
+  _ = open(cap)
+  expect replayed().size == 41
+  expect removals() == [span(1, 4000, 6000)]
 }
