@@ -57,6 +57,11 @@ pub fn Journal.open(take folder: grants.Writable, cap: Size) -> Journal
     writing.Turn.recover,
   ]
 
+  // No bytes go without a record that's safely on disk, whichever helper removes them.
+  claim before grants.File.resize(file, size) {
+    writing.is_lock(file) or writing.is_recorded(file, size)
+  }
+
   // Nothing is removed, renamed or added to, whichever helper might do it.
   claim before grants.File.write_at(_, _, data) { data.is_empty() }
   claim never uses files except [
@@ -152,6 +157,16 @@ pub fn Journal.commit(edit self, take reservation: Reservation) -> Position
 
   // Nor is such an entry cut off, even if it now looks like a crash's leftovers.
   claim before writing.Turn.cut(_, at) { (at.file, at.offset) >= (old @end.file, old @end.offset) }
+
+  // No bytes go without a record that's safely on disk, unless they're this commit's own write.
+  claim before grants.File.resize(file, size) {
+    writing.is_lock(file)
+      or writing.is_recorded(file, size)
+      or (grants.File.write_at called
+        and last layout.place returned at
+        and is_numbered(file, at.file)
+        and size == at.offset)
+  }
 
   // A write that isn't committed is taken back, unless the caller is told that it's in doubt.
   claim if fails and not fails InDoubt(_) {

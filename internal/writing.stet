@@ -2,8 +2,9 @@
 
 import grants
 import io
-import ./layout { FileNumber, Position }
+import ./layout { FileNumber, Position, Span }
 import ./reading { Damaged, MissingFile, Scanned }
+import ./records
 
 // The folder already has a file that's larger than the cap.
 pub data FileOverCap { file: FileNumber, size: Int, cap: Size }
@@ -47,6 +48,27 @@ spec fn name_of(file: grants.File) -> Text { file.error(:other).path }
 // Whether this is a handle to the journal file that has this number.
 pub spec fn is_numbered(file: grants.File, number: Int) -> Bool {
   FileNumber.of(number) is some(n) and name_of(file) == layout.file_name(n)
+}
+
+pub spec fn is_lock(file: grants.File) -> Bool { name_of(file) == lock_name }
+
+// Whether all that the last scan found after `size` bytes of this file has a record, and both that
+// record's name and its file have been synced.
+pub spec fn is_recorded(file: grants.File, size: Int) -> Bool {
+  last reading.scan returned scanned
+    and is_numbered(file, scanned.end.file)
+    and size == scanned.end.offset
+    and has_record(Span {
+      file: scanned.end.file,
+      offset: scanned.end.offset,
+      size: scanned.leftover_size,
+    })
+}
+
+spec fn has_record(removed: Span) -> Bool {
+  name = records.record_name(removed)
+  grants.Writable.with_open(name: name, durable: true) returned _
+    and any grants.File.sync(record) returned _ { name_of(record) == name }
 }
 
 // One writer's sole use of the folder.

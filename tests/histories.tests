@@ -3,8 +3,9 @@
 
 import grants
 import system { FakeDisk }
-import ../journal { Entry, InDoubt, Journal, Position }
-import ./helpers { file_sizes, open, sized }
+import ../internal/encoding { encode }
+import ../journal { Entry, InDoubt, Journal, Position, Span }
+import ./helpers { file_sizes, open, passed_over, removals, sized }
 
 with Fs, Disk, FileInfo, FileControl = FakeDisk.new()
 
@@ -44,6 +45,7 @@ type History {
 }
 
 fn History.append(edit self, writer: Writer, entry: Entry, fault: Fault) {
+  (leftovers, earlier_records) = (passed_over(), removals())
   set_fault(fault)
   {
     edit slot = @journals[Int(writer)]
@@ -56,6 +58,22 @@ fn History.append(edit self, writer: Writer, entry: Entry, fault: Fault) {
 
   if fault is :power(seed) { @cut_power(seed) }
   set_fault(:no_fault)
+
+  // A power cut may lose unsynced leftovers by itself, but otherwise they only go with a record.
+  if leftovers is some(span) and fault is not :power(_) {
+    expect passed_over() == span or removals().has(span)
+  }
+
+  expect removals().all(span => earlier_records.has(span) or span == leftovers)
+}
+
+fn History.apply(edit self, step: Step, label: Str) {
+  match step {
+    :append(writer, length, fault) => @append(writer, sized(label, length.size), fault)
+    :quit(writer) => @journals[Int(writer)] = none
+    :power_cut(seed) => @cut_power(seed)
+    :drop_cache => Fs.drop_cache()
+  }
 }
 
 fn History.cut_power(edit self, seed: Int) {
@@ -74,18 +92,37 @@ fn History.expect_kept(self) {
 test "a replay has each committed entry at its position, and no abandoned one" (steps: Steps) {
   var history = History {}
   for number, step in steps {
-    match step {
-      :append(writer, length, fault) =>
-        history.append(writer, sized("{number}", length.size), fault)
-      :quit(writer) => history.journals[Int(writer)] = none
-      :power_cut(seed) => history.cut_power(seed)
-      :drop_cache => Fs.drop_cache()
-    }
-
+    history.apply(step, "{number}")
     history.expect_kept()
   }
 
   history.append(:one, sized("last", 40), :no_fault)
   history.cut_power(0)
   history.expect_kept()
+}
+
+test "leftovers on the disk stay or have a record" (length: Length, is_blank: Bool, steps: Steps) {
+  // One writer is open before they're there, so either a commit or an open may meet them.
+  var history = History {}
+  history.append(:one, sized("first", 100), :no_fault)
+  size = length.size - 1
+  leftovers = if is_blank {
+    List.filled(size, u8(0))
+  } else {
+    copy encode(sized("torn", size + 1))[..size]
+  }
+
+  bytes = Fs.files["00000001.journal"] + leftovers
+  Fs.write_file("00000001.journal", bytes)
+
+  record = Span { file: 1, offset: 100, size }
+  for number, step in steps {
+    history.apply(step, "{number}")
+    history.expect_kept()
+    expect Fs.files["00000001.journal"] == bytes or removals().has(record)
+  }
+
+  history.append(:one, sized("last", 40), :no_fault)
+  history.cut_power(0)
+  expect removals().has(record)
 }
