@@ -181,6 +181,11 @@ pub fn Turn.recover(self, known: Position = layout.beginning) -> Position {
     last reading.newest_file returned some(file) and at.file == file
   }
 
+  // A record is only made of bytes that a scan has found to be there.
+  claim before Turn.record(_, removed) {
+    last reading.scan returned scanned and removed.size > 0 and removed == scanned.leftovers()
+  }
+
   claim if succeeds and not last reading.newest_file returned none {
     last reading.scan returned scanned
       and result == scanned.end
@@ -191,6 +196,7 @@ pub fn Turn.recover(self, known: Position = layout.beginning) -> Position {
     files.read,
     Turn.mark,
     Turn.unmark,
+    Turn.record,
     Turn.cut,
     grants.Writable.save_with,
   ]
@@ -202,7 +208,7 @@ pub fn Turn.recover(self, known: Position = layout.beginning) -> Position {
 
   if file < known.file { fail MissingFile { file: known.file } }
   scanned = @scan_whole(file, known)
-  if scanned.has_leftovers() or @is_marked() { @repair(scanned.end, known) } else { scanned.end }
+  if scanned.has_leftovers() or @is_marked() { @repair(scanned, known) } else { scanned.end }
 }
 
 // Scans a file from its start, and fails if its whole entries end before `known`.
@@ -212,29 +218,41 @@ fn Turn.scan_whole(self, file: FileNumber, known: Position) -> Scanned {
   scanned
 }
 
-// Leaves the newest file with just its whole entries, and all of those on the disk. A scan found
-// that they end at `end`, and the result is where they end now.
-fn Turn.repair(self, end: Position, known: Position) -> Position {
+// Leaves the file that was scanned with just its whole entries, and all of those on the disk.
+// Returns where they end now.
+fn Turn.repair(self, scanned: Scanned, known: Position) -> Position {
   // The mark is there before anything changes, and stays until the copy has replaced the file.
   claim before Turn.cut(_, _) { has_mark() }
   claim before grants.Writable.save_with(_, name, _) {
-    has_mark() and name == layout.file_name(end.file)
+    has_mark() and name == layout.file_name(scanned.end.file)
   }
 
   claim before Turn.unmark(_) { grants.Writable.save_with returned _ }
 
   @mark()
-  @cut(end)
+  @remove_leftovers(scanned)
 
   // Bytes whose sync failed still read back, but no later sync saves them. Only a copy does.
-  name = layout.file_name(end.file)
+  name = layout.file_name(scanned.end.file)
   @folder.save_with(name, add => @folder.readable.read_with(name, bytes => add(bytes)))
 
   // They can also turn to zeros at any time, so the copy may not have an entry that the scan saw.
-  copied = @scan_whole(end.file, known)
-  if copied.has_leftovers() { @cut(copied.end) }
+  copied = @scan_whole(scanned.end.file, known)
+  @remove_leftovers(copied)
   @unmark()
   copied.end
+}
+
+// They may be committed entries that were damaged, so they never go without a record.
+fn Turn.remove_leftovers(self, scanned: Scanned) {
+  leftovers = scanned.leftovers() else return
+  @record(leftovers)
+  @cut(scanned.end)
+}
+
+// A record that's already there is synced again, since its writer may have been interrupted.
+fn Turn.record(self, removed: Span) {
+  @folder.with_open(records.record_name(removed), durable: true, file => file.sync())
 }
 
 // Removes whatever follows `end` in its file. Without the sync, a power cut could bring those bytes

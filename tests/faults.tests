@@ -4,8 +4,8 @@ import sim
 import system { FakeDisk, FakeLog }
 import tasks
 import ../internal/encoding { encode }
-import ../journal { Entry, InDoubt, Journal }
-import ./helpers { file_sizes, open, replayed, sized }
+import ../journal { Entry, InDoubt, Journal, Span }
+import ./helpers { file_sizes, open, removals, replayed, sized }
 
 with Fs, Disk, FileInfo, FileControl = FakeDisk.new(), Log = FakeLog.new()
 
@@ -179,6 +179,29 @@ test "they also survive if its bytes stop reading back in the middle of the repa
   kept = replayed()
   expect kept == [first, doubtful, last] or kept == [first, last]
   expect file_sizes() == [kept.sum(entry => journal.encoded_size(entry))]
+}
+
+test "an entry in doubt has a record exactly if the repair removes it, however late that is" {
+  var audit = open(8000)
+  _ = audit.append(first)
+
+  doubtful = sized("doubtful", 5000)
+  (Fs.failing_syncs, Fs.failing_changes) = (1, [3, 0])
+  expect audit.append(doubtful) fails InDoubt { .. }
+  (Fs.failing_syncs, Fs.failing_changes) = (0, [])
+  expect replayed() == [first, doubtful] and removals() == []
+
+  with Disk = ShortOfMemory { reads_left: each(0..8) } {
+    if each(false, true) { audit = open(8000) }
+    _ = audit.append(last)
+  }
+
+  Disk.restart(0)
+  if replayed().has(doubtful) {
+    expect removals() == []
+  } else {
+    expect removals() == [Span { file: 1, offset: 700, size: 5000 }]
+  }
 }
 
 test "an entry that a killed writer never synced isn't lost once another follows it" {
