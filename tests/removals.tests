@@ -2,7 +2,7 @@ import grants
 import io
 import system { FakeDisk }
 import ../internal/encoding { encode }
-import ../journal { Entry, FileNumber, Position, Span }
+import ../journal { Damaged, Entry, FileNumber, Position, Span, TooLarge }
 import ./helpers { file_sizes, open, passed_over, removals, replayed }
 
 with Fs, Disk, FileInfo, FileControl = FakeDisk.new()
@@ -18,6 +18,11 @@ fn span(file: FileNumber, offset: Size, size: Size) -> Span { Span { file, offse
 fn commit_times(count: Size) {
   var audit = open(cap)
   for _ in 0..count { _ = audit.append(entry) }
+}
+
+// Adds the start of an entry to the first file, as a writer that crashed would have.
+fn crash_after(size: Size) {
+  Fs.write_file(first_file, Fs.files[first_file] + encode(entry)[..size])
 }
 
 // Commits 100 entries, and then overwrites their file with zeros from `offset` to its end.
@@ -91,4 +96,96 @@ test "an open that removes committed entries leaves a record, which later ones k
   _ = open(cap)
   expect replayed().size == 41
   expect removals() == [span(1, 4000, 6000)]
+}
+
+test "so does one that removes all of a file's" {
+  commit_and_zero_from(0)
+  _ = open(cap)
+  expect replayed() == []
+  expect removals() == [span(1, 0, 10_000)]
+}
+
+test "the bytes that are removed aren't kept" {
+  var audit = open(2000)
+  _ = audit.append(Entry { ..entry, change: "x".repeat(100) + "\0".repeat(1100) })
+  Fs.files[first_file][60] ^= 1
+  _ = open(cap)
+  expect removals() == [span(1, 0, 1239)]
+  expect Fs.files.values().all(bytes => bytes.is_empty())
+}
+
+test "a commit's repair is recorded too, and removals at one place are told apart by size" {
+  var audit = open(cap)
+  for _ in 0..2 { _ = audit.append(entry) }
+  crash_after(50)
+  expect audit.append(entry) == Position { file: 1, offset: 200 }
+
+  for size in [70, 20, 70] {
+    crash_after(size)
+    _ = open(cap)
+  }
+
+  expect removals() == [span(1, 200, 50), span(1, 300, 20), span(1, 300, 70)]
+}
+
+test "records fit under the smallest cap, and outlast archiving and damage" {
+  empty = Entry { ..entry, actor: "", change: "" }
+  for file in 1..=20 {
+    Fs.write_file("{file.zero_pad(8)}.journal", encode(empty)[..10])
+    var audit = open(36)
+    expect audit.append(empty) == Position { file, offset: 0 }
+  }
+
+  expected = List.filled_by(20, n => span(n + 1, 0, 10))
+  expect removals() == expected
+  expect Fs.files.values().all(bytes => bytes.size <= 36)
+
+  for file in 1..=19 { grants.fake_folder().remove("{file.zero_pad(8)}.journal") }
+  Fs.files["00000020.journal"][5] ^= 1
+  expect replayed(from_file: 20) fails Damaged { .. }
+  expect removals() == expected
+}
+
+test "there's no record of an append that's abandoned, refused, taken back or left whole" {
+  var audit = open(1000)
+  _ = audit.append(entry)
+  audit.reserve(entry).abandon()
+  expect audit.append(Entry { ..entry, change: "x".repeat(1000) }) fails TooLarge { .. }
+
+  Fs.free_bytes = 50
+  expect audit.append(entry) fails io.Error { reason: :full, .. }
+  Fs.free_bytes = 1_000_000
+
+  // The crash may also leave the mark, and then there's a repair.
+  crash_after(100)
+  if each(false, true) { Fs.write_file("journal.lock", [0]) }
+  _ = open(1000)
+  expect replayed() == [entry, entry]
+  expect removals() == []
+}
+
+test "nor of damage, which is reported and stays" {
+  commit_times(3)
+  Fs.files[first_file][60] ^= 1
+  expect open(cap) fails Damaged { at: Position { file: 1, offset: 0 } }
+  expect passed_over() fails Damaged { at: Position { file: 1, offset: 0 } }
+  expect file_sizes() == [300]
+  expect removals() == []
+}
+
+test "a commit with nothing to repair only syncs its entry, and the name of a new file" {
+  var audit = open(200)
+  _ = audit.append(entry)
+  crash_after(50)
+  audit = open(200)
+
+  for expected in [1, 2, 1] {
+    before = sync_count()
+    _ = audit.append(entry)
+    expect sync_count() - before == expected
+  }
+}
+
+fn sync_count() -> Int {
+  Disk.sync.calls.size + Disk.sync_yielding.calls.size + Disk.sync_parent.calls.size
 }
