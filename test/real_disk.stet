@@ -1,8 +1,8 @@
-// Runs the journal on the real disk: with many small entries, with two that each fill 64 MiB, and
-// with several writers at once.
+// Runs the journal on the real disk: with many small entries, with two that each fill 64 MiB, with
+// several writers at once, and with a repair that removes 64 MiB.
 import grants
 import io
-import journal { CapOverFolderLimit, Entry, Journal }
+import journal { CapOverFolderLimit, Entry, Journal, Span }
 import tasks
 
 fn numbered(number: Int, change_size: Size) -> Entry {
@@ -59,6 +59,21 @@ fn write_at_once(folder: Path, writers: Size, each_writes: Size) {
   }
 }
 
+// Adds zeros to a file of one entry until it reaches the cap, and expects a record of their
+// removal.
+fn remove_zeros(folder: Path, cap: Size) {
+  var audit = Journal.open(grants.writable(folder), cap)
+  _ = audit.append(numbered(0, 60))
+  io.open_to_write("{folder}/00000001.journal").resize(cap)
+
+  zeros = Span { file: 1, offset: 100, size: Size(cap - 100) }
+  readable = grants.readable(folder)
+  if journal.passed_over(readable) != zeros { panic("the zeros weren't found") }
+  _ = audit.append(numbered(1, 60))
+  if journal.passed_over(readable) is not none { panic("the zeros weren't removed") }
+  if journal.removals(readable) != [zeros] { panic("the removal wasn't recorded") }
+}
+
 fn is_refused(folder: Path, limit: Size, cap: Size) -> Bool {
   _ = Journal.open(
     grants.writable(folder).with_max_file_size(limit),
@@ -75,6 +90,7 @@ fn main() {
     fill_and_replay("{temp}/many", cap: 4096, count: 1000, size: 100)
     fill_and_replay("{temp}/large", cap: 64 << 20, count: 2, size: 64 << 20)
     write_at_once("{temp}/shared", writers: 4, each_writes: 50)
+    remove_zeros("{temp}/zeros", cap: 64 << 20)
     if not is_refused("{temp}/limit", limit: 99, cap: 100) { panic("a low limit was missed") }
     if is_refused("{temp}/limit", limit: 1 << 56, cap: 1 << 56) { panic("a vast cap was refused") }
   })

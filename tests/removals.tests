@@ -189,3 +189,89 @@ test "a commit with nothing to repair only syncs its entry, and the name of a ne
 fn sync_count() -> Int {
   Disk.sync.calls.size + Disk.sync_yielding.calls.size + Disk.sync_parent.calls.size
 }
+
+test "if the record can't be made, an open or a commit fails, and the bytes stay" {
+  var audit = open(cap)
+  _ = audit.append(entry)
+  crash_after(50)
+
+  Fs.denied = ["removed-1-100-50"]
+  expect audit.append(entry) fails io.Error { reason: :denied, .. }
+  expect open(cap) fails io.Error { reason: :denied, .. }
+  expect file_sizes() == [150]
+
+  Fs.denied = []
+  expect audit.append(entry) == Position { file: 1, offset: 100 }
+  expect removals() == [span(1, 100, 50)]
+}
+
+// The first test below checks that these reach past the last step of an open that repairs.
+const max_calls = 70
+const max_changes = 20
+
+// This is quicker than committing the entries, for the tests that try every step.
+fn leave_zeroed_file() {
+  Fs.write_file(first_file, encode(entry).repeat(40) + List.filled(6000, u8(0)))
+}
+
+fn expect_bytes_or_record() {
+  expect file_sizes() == [10_000] or removals() == [span(1, 4000, 6000)]
+}
+
+fn expect_next_open_to_finish() {
+  expect_bytes_or_record()
+  _ = open(cap)
+  Disk.restart(0)
+  expect removals() == [span(1, 4000, 6000)]
+  expect replayed().size == 40 and file_sizes() == [4000]
+}
+
+fn open_until_power_cut(changes: Int, seed: Int) {
+  Fs.power_loss_after = changes
+  _ = open(cap) catch io.Error(_) {}
+  Disk.restart(seed)
+}
+
+test "an open that repairs has no more steps than these tests interrupt" {
+  leave_zeroed_file()
+  (Fs.failing_calls, Fs.power_loss_after) = ([max_calls], max_changes)
+  _ = open(cap)
+  expect Fs.failing_calls.size == 1 and Fs.changes_tried < max_changes
+}
+
+test "whichever call of a repair fails, the bytes stay or have a record" {
+  leave_zeroed_file()
+  Fs.failing_calls = [each(0..max_calls)]
+  _ = open(cap) catch io.Error(_) {}
+  Fs.failing_calls = []
+
+  expect_bytes_or_record()
+  if each(false, true) { Disk.restart(each(0..4)) }
+  expect_next_open_to_finish()
+}
+
+test "so they do wherever its writer crashes" {
+  leave_zeroed_file()
+  Fs.snapshot_at = each(0..max_changes)
+  _ = open(cap)
+  with Fs, Disk, FileInfo, FileControl = Fs.at_snapshot() { expect_next_open_to_finish() }
+}
+
+test "and wherever the power fails" {
+  leave_zeroed_file()
+  open_until_power_cut(each(0..max_changes), each(0..12))
+  expect_next_open_to_finish()
+}
+
+test "a record that an interrupted repair never synced isn't relied on by the next" {
+  leave_zeroed_file()
+  step = each(0..10)
+  if each(false, true) { Fs.snapshot_at = step } else { Fs.failing_changes = [step] }
+  _ = open(cap) catch io.Error(_) {}
+  Fs.failing_changes = []
+
+  with Fs, Disk, FileInfo, FileControl = Fs.at_snapshot() {
+    open_until_power_cut(each(0..max_changes), each(0..2))
+    expect_bytes_or_record()
+  }
+}

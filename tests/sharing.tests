@@ -4,7 +4,7 @@ import system { FakeDisk }
 import tasks
 import ../internal/encoding { encode }
 import ../internal/writing
-import ../journal { Damaged, Entry, InDoubt, Journal, MissingFile, Position }
+import ../journal { Damaged, Entry, InDoubt, Journal, MissingFile, Position, Span }
 import ./helpers { file_sizes, open, passed_over, removals, replayed, sized }
 
 with Fs, Disk, FileInfo, FileControl = FakeDisk.new()
@@ -155,6 +155,22 @@ test "writers and a reader that run at the same time lose and repeat nothing" {
   expect all.sorted_by(entry => entry.time) == entries.flat_map(entry => [entry, entry])
   expect seen.all(part => part == all.first_items(part.size))
   expect file_sizes().all(size => size <= 100)
+}
+
+test "an auditor beside writers that meet leftovers sees those, or else their record" {
+  Fs.write_file("00000001.journal", encode(a) + encode(b)[..50])
+  leftovers = Span { file: 1, offset: 40, size: 50 }
+  (_, sightings) = simulate(
+    only: [],
+    () => tasks.all(
+      () => tasks.map([a, b], entry => append_when_free(entry)),
+      () => List.filled_by(3, _ => passed_over() == leftovers or removals() == [leftovers]),
+    ),
+  )
+
+  expect sightings == [true, true, true]
+  expect removals() == [leftovers]
+  expect replayed().size == 3
 }
 
 // Leaves an entry that reads back whole, but that's lost once the system drops its cache.
