@@ -11,7 +11,7 @@
 8. No repair removes a byte without a record that covers it, whatever crash, power cut or disk error interrupts it.
 9. The journal never changes or deletes a record.
 
-Damage that looks just like a crash is taken for one, and so it's recorded under rule 8 in place of being reported under rule 7.
+Damage that looks just like a crash is taken for one, which is the one exception to rules 6 and 7. The entries that it covers are removed, and rule 8 leaves a record of that.
 
 ## Other rules
 - The end of the newest file is taken for a crash if whatever is left of its first four bytes is an entry's marker, and either it stops early, or all that it has in one 512-byte sector is zeros, every byte of a checksum before that sector is right, and no later entry is found. One changed byte can look so, as when it zeroes the last nonzero byte that the entry has in a sector, or the entry's text fills a sector with NULs. So can zeros from an entry's start to the end of the file, however many committed entries they cover.
@@ -28,5 +28,6 @@ Damage that looks just like a crash is taken for one, and so it's recorded under
 - A rollover whose write fails may leave the new file empty, and the next entry goes there.
 - After an interrupted commit, the next writer replaces the newest file with a copy, and needs room for that. Until then journal.lock may hold one byte, and it's otherwise empty. A power cut during the copy can leave it as a hidden file, which the journal ignores and may never remove.
 - The cap can be raised between runs. It can only be lowered as far as the largest file in the folder. A writer that's still open with a lower cap fails with the reason `:too_large` when it has to read a file that's over that cap.
+- A program that was built with a version of the package from before records ignores them, and makes none when it repairs.
 - The newest file has to stay in the folder. If all are removed, a journal that's opened afterward starts again at 1.
 - A folder with no journal files replays as no entries, and files with other names are ignored.

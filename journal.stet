@@ -42,7 +42,7 @@ pub fn encoded_size(entry: Entry) -> Size { encoding.encoded_size(entry) }
 pub unique type Journal { folder: grants.Writable, pub readonly cap: Size, end: Position }
 
 // Opens the journal in `folder`, and creates the folder if it's missing. If a crash has left part
-// of an entry, that's removed.
+// of an entry, that's removed, and `removals` lists it from then on.
 pub fn Journal.open(take folder: grants.Writable, cap: Size) -> Journal
     fails CapOverFolderLimit | FileOverCap | Damaged | MissingFile | io.Error uses files {
   claim if succeeds { result.cap == cap and writing.is_settled() }

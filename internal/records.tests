@@ -16,6 +16,7 @@ test "other names aren't taken for records" {
     "removed-1-2-3.gz",
     "removed-1-2-99999999999999999999",
     "00000001.journal",
+    "journal.lock",
   )
   expect recorded_span(name) is none
 }
