@@ -10,24 +10,31 @@
 7. Damage is reported. It's never replayed as an entry, and a repair never deletes an entry that's still whole.
 8. No repair removes a byte without a record that covers it, whatever crash, power cut or disk error interrupts it.
 9. The journal never changes or deletes a record.
+10. A check never passes if an entry has been changed, moved, added or removed in the stretch that it checks, short of a SHA-256 collision.
+11. No crash, power cut, disk error or other writer breaks a seal that I've been given.
 
-Damage that looks just like a crash is taken for one, which is the one exception to rules 6 and 7. The entries that it covers are removed, and rule 8 leaves a record of that.
+Damage that looks just like a crash is taken for one, which is the one exception to rules 6 and 7. The entries that it covers are removed, and rule 8 leaves a record of that. A seal that covered them is broken by that damage, and stays so.
 
 ## Other rules
 - The end of the newest file is taken for a crash if whatever is left of its first four bytes is an entry's marker, and either it stops early, or all that it has in one 512-byte sector is zeros, every byte of a checksum before that sector is right, and no later entry is found. One changed byte can look so, as when it zeroes the last nonzero byte that the entry has in a sector, or the entry's text fills a sector with NULs. So can zeros from an entry's start to the end of the file, however many committed entries they cover.
 - A power cut whose leftovers read as damage stops the journal until someone steps in, which is better than deleting real damage. That happens if it loses an entry's header and that entry's text quotes another, or if the disk leaves anything but zeros in a lost sector.
-- An append that's in doubt, or that a crash interrupts, is settled by the next open or commit, which keeps the entry if it's whole, and otherwise removes it and records that.
-- If a record can't be made, the open or commit fails with the disk's error, and the bytes stay. A repair that's interrupted later may leave a record of bytes that are still there, until the next repair.
+- An append that's in doubt, or that a crash interrupts, is settled by the next open, commit or sealing, which keeps the entry if it's whole, and otherwise removes it and records that.
+- If a record can't be made, the open, commit or sealing fails with the disk's error, and the bytes stay. A repair that's interrupted later may leave a record of bytes that are still there, until the next repair.
 - A repair that removes nothing makes no record, and nor does a commit that takes back its own failed write. A commit with nothing to repair makes no sync for records.
 - Entries are in the order of their commits. Their times are the caller's, and aren't checked.
 - A reservation doesn't hold space on the disk, so its commit can still fail.
 - A writer never waits for another, since that would need a timer as well as the folder.
 - A replay that runs during a commit may see that entry, even if its sync then fails and it's taken back. It's then the last entry that the replay sees.
 - A replay visits the entries before any damage, and then fails, so no call reads the rest of that file, even the entries that a writer which was already open has committed since. To judge the damage, it or an open reads the rest of that file into memory.
-- A writer refuses to open a journal whose newest file is damaged, and leaves that file as it is. One that's already open only rereads the file for a repair, and then refuses too. To go on, create an empty file with the next number. Writers don't read older files.
+- A writer refuses to open a journal whose newest file is damaged, and leaves that file as it is. One that's already open only rereads the file for a repair, and then refuses too. To go on, create an empty file with the next number. Opens and commits don't read older files.
 - A rollover whose write fails may leave the new file empty, and the next entry goes there.
 - After an interrupted commit, the next writer replaces the newest file with a copy, and needs room for that. Until then journal.lock may hold one byte, and it's otherwise empty. A power cut during the copy can leave it as a hidden file, which the journal ignores and may never remove.
 - The cap can be raised between runs. It can only be lowered as far as the largest file in the folder. A writer that's still open with a lower cap fails with the reason `:too_large` when it has to read a file that's over that cap.
 - A program that was built with a version of the package from before records ignores them, and makes none when it repairs.
 - The newest file has to stay in the folder. If all are removed, a journal that's opened afterward starts again at 1.
 - A folder with no journal files replays as no entries, and files with other names are ignored.
+- Sealing finds the journal's end as a commit does. So damage in the newest file that would stop that writer's commit stops its sealing too, even if the earlier seal covers that part.
+- Sealing fails as damaged if entries that its writer knows of are gone, even where a replay would take that for a crash. It also does if the earlier seal now ends in the middle of an entry. If that seal's file is shorter than its offset, it names the seal as broken instead.
+- A check trusts all that's before its start, even if that file is now shorter than the start's offset. It needs no file for a seal that ends where the one ahead of it does.
+- A check stops at the first broken seal, missing file or disk error that it meets, oldest first.
+- A seal's text is only judged by its form, so numbers that no journal could give make a broken seal, and not a refused text. But a count or a file number over the largest Int is refused, as is an offset over 2^56.
