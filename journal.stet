@@ -10,6 +10,7 @@ import ./internal/encoding
 import ./internal/layout
 import ./internal/reading
 import ./internal/records
+import ./internal/seals
 import ./internal/writing { is_numbered }
 
 // Who acted, what changed, and when.
@@ -24,6 +25,11 @@ pub type Position = layout.Position
 // Some bytes of a file, as its number, the offset at which they start, and how many there are.
 pub type Span = layout.Span
 
+// One line that stands for a stretch of entries. `seal.text()` gives that line, `Seal.parse(text)`
+// reads it, and `Seal.blank(file)` is the seal that covers nothing.
+pub type Seal = seals.Seal
+pub type EntryCount = seals.EntryCount
+
 pub type TooLarge = layout.TooLarge
 pub type InDoubt = writing.InDoubt
 pub type OutOfFileNumbers = layout.OutOfFileNumbers
@@ -31,6 +37,7 @@ pub type CapOverFolderLimit = writing.CapOverFolderLimit
 pub type FileOverCap = writing.FileOverCap
 pub type Damaged = reading.Damaged
 pub type MissingFile = reading.MissingFile
+pub type NotASeal = seals.NotASeal
 
 // Returns how many bytes of a file the entry takes: 36, plus the sizes of its two texts.
 pub fn encoded_size(entry: Entry) -> Size { encoding.encoded_size(entry) }

@@ -1,0 +1,51 @@
+// A seal, and the one line of text that stands for it.
+
+import arrays
+import codec
+import ./layout { FileNumber, Position }
+
+pub type EntryCount = Int where it >= 0
+
+// Stands for `count` entries, of which the last ends at `end`.
+pub data Seal { count: EntryCount, end: Position, digest: [u8; 32] }
+
+// Returns the seal that covers nothing, and from which the entries of `file` go on.
+pub fn Seal.blank(file: FileNumber) -> Seal {
+  Seal { count: 0, end: Position { file, offset: 0 }, digest: [0; 32] }
+}
+
+const version = "seal1"
+
+pub Seal is Shown {
+  fn text(self) -> Text {
+    "{version} {@count} {@end.file} {@end.offset} {codec.hex(@digest)}"
+  }
+}
+
+// The text isn't exactly that of any seal.
+pub data NotASeal {}
+
+NotASeal is Shown {
+  fn text(self) -> LogLine { "a seal has to read `seal1 COUNT FILE OFFSET DIGEST`" }
+}
+
+// Returns the seal that has exactly this text.
+pub fn Seal.parse(text: Str) -> Seal fails NotASeal {
+  seal = read_fields(text) else fail NotASeal {}
+
+  // This refuses other ways to spell the same fields, such as capitals and leading zeros.
+  if seal.text() != text { fail NotASeal {} }
+  seal
+}
+
+fn read_fields(text: Str) -> Seal? {
+  [_, count, file, offset, digest] = text.split(' ').list() else return none
+  Seal {
+    count: try EntryCount.of(try count.to_int()),
+    end: Position {
+      file: try FileNumber.of(try file.to_int()),
+      offset: try Size.of(try offset.to_int()),
+    },
+    digest: try arrays.from_list<32, u8>(try codec.from_hex(digest)),
+  }
+}
