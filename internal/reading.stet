@@ -39,9 +39,9 @@ pub fn newest_file(folder: grants.Readable) -> FileNumber? {
 
 pub fn replay<E>(folder: grants.Readable, from_file: FileNumber, visit: fn(Entry, Position) fails E)
     fails E | Damaged | MissingFile | io.Error {
-  // The files are scanned in order, each from its start.
-  claim before scan(_, start, _) {
-    start.file == from_file + scan.calls.size and start.offset == 0
+  // The files are scanned in order, each from its start to its end.
+  claim before scan(_, start, stop, _) {
+    start.file == from_file + scan.calls.size and start.offset == 0 and stop is none
   } except [visit]
 
   // Success means that every file was read to its end, and that only the newest is unfinished.
@@ -51,7 +51,7 @@ pub fn replay<E>(folder: grants.Readable, from_file: FileNumber, visit: fn(Entry
       and if found is some(newest) {
         newest >= from_file
           and scan.calls.size == newest - from_file + 1
-          and every scan(_, _, _) returned scanned {
+          and every scan(_, _, _, _) returned scanned {
             scanned.end.file == newest or (scanned.end.offset > 0 and not scanned.has_leftovers())
           }
       } else {
@@ -80,8 +80,9 @@ pub fn passed_over(folder: grants.Readable) -> Span? {
   claim if succeeds {
     last newest_file returned found
       and if found is some(file) {
-        last scan(_, start, _) returned scanned
+        last scan(_, start, stop, _) returned scanned
           and start == Position { file, offset: 0 }
+          and stop is none
           and if scanned.leftover_size == 0 {
             result is none
           } else {
@@ -107,12 +108,16 @@ pub fn Scanned.leftovers(self) -> Span? {
   Span { file: @end.file, offset: @end.offset, size: @leftover_size }
 }
 
-// Passes `visit` each whole entry from `start` to the end of that file.
+// Passes `visit` each whole entry from `start` to the end of that file. Given an offset to `stop`
+// at, it reads nothing from there on, and treats the file as if it had been cut there.
 pub fn scan<E>(
   folder: grants.Readable,
   start: Position,
+  stop: Size? = none,
   visit: fn(Entry, Position) fails E,
 ) -> Scanned fails E | Damaged | MissingFile | io.Error {
+  require start.offset <= (stop else start.offset)
+
   claim if succeeds {
     result.end.file == start.file and result.end.offset >= start.offset
   }
@@ -127,7 +132,7 @@ pub fn scan<E>(
   // It only succeeds when all that's left is nothing, or an unfinished entry.
   claim if succeeds {
     has_reached(start, result.end.offset) and every contents: List<u8> {
-      if holds(start.file, contents) and start.offset <= contents.size {
+      if is_all_of(start, stop, contents) {
         result.end.offset <= contents.size
           and result.leftover_size == contents.size - result.end.offset
           and encoding.decode_first(contents[result.end.offset..]) is none
@@ -141,7 +146,7 @@ pub fn scan<E>(
     damage.at.file == start.file
       and has_reached(start, damage.at.offset)
       and every contents: List<u8> {
-        if holds(start.file, contents) and start.offset <= contents.size {
+        if is_all_of(start, stop, contents) {
           damage.at.offset <= contents.size
             and encoding.decode_first(contents[damage.at.offset..]) is none
             and not leftovers.is_unfinished_entry(contents[damage.at.offset..], damage.at.offset)
@@ -154,15 +159,15 @@ pub fn scan<E>(
   var at = start, wanted: Size = read_size
   loop {
     invariant at.file == start.file and has_reached(start, at.offset) and report never failed
+    invariant if stop is some(end) { at.offset <= end }
     invariant every contents: List<u8> {
-      if holds(start.file, contents) and start.offset <= contents.size {
-        at.offset <= contents.size
-      }
+      if is_all_of(start, stop, contents) { at.offset <= contents.size }
     }
 
     // Each read starts at an entry, so no entry is pieced together from two reads, between which
     // a writer might have replaced an unfinished one.
-    bytes = read_from(folder, at, wanted)
+    bytes =
+      read_from(folder, at, if stop is some(end) { min(wanted, end - at.offset) } else { wanted })
     is_last_read = bytes.size < wanted
     spec read_at = at.offset
     var rest = bytes[..]
@@ -208,6 +213,13 @@ spec fn holds(file: FileNumber, contents: [u8]) -> Bool {
     name != layout.file_name(file)
       or bytes == contents[min(at, contents.size)..min(at + size, contents.size)]
   }
+}
+
+// Whether `contents` is the file as far as `stop`, and reaches `start`.
+spec fn is_all_of(start: Position, stop: Size?, contents: [u8]) -> Bool {
+  holds(start.file, contents)
+    and start.offset <= contents.size
+    and if stop is some(end) { contents.size <= end }
 }
 
 // Whether the last entry that was visited ends at `offset`, or none was and the scan starts there.

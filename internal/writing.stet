@@ -55,7 +55,8 @@ pub spec fn is_lock(file: grants.File) -> Bool { name_of(file) == lock_name }
 // Whether all that the last scan found after `size` bytes of this file has a record, and both that
 // record's name and its file have been synced.
 pub spec fn is_recorded(file: grants.File, size: Int) -> Bool {
-  last reading.scan returned scanned
+  last reading.scan(_, _, stop, _) returned scanned
+    and stop is none
     and is_numbered(file, scanned.end.file)
     and size == scanned.end.offset
     and has_record(Span {
@@ -174,7 +175,10 @@ pub fn Turn.catch_up(self, known: Position) -> Position {
 pub fn Turn.recover(self, known: Position = layout.beginning) -> Position {
   // A repair only ever cuts what follows the whole entries that a replay of the file would find.
   claim before Turn.cut(_, at) {
-    last reading.scan(_, from, _) returned scanned and from.offset == 0 and at == scanned.end
+    last reading.scan(_, from, stop, _) returned scanned
+      and from.offset == 0
+      and stop is none
+      and at == scanned.end
   }
 
   claim before Turn.cut(_, at) {
@@ -187,7 +191,8 @@ pub fn Turn.recover(self, known: Position = layout.beginning) -> Position {
   }
 
   claim if succeeds and not last reading.newest_file returned none {
-    last reading.scan returned scanned
+    last reading.scan(_, _, stop, _) returned scanned
+      and stop is none
       and result == scanned.end
       and (not scanned.has_leftovers() or Turn.cut(end: result) returned _)
   }
