@@ -10,6 +10,7 @@ import ./internal/encoding
 import ./internal/layout
 import ./internal/reading
 import ./internal/records
+import ./internal/sealing
 import ./internal/seals
 import ./internal/writing { is_numbered }
 
@@ -38,14 +39,15 @@ pub type FileOverCap = writing.FileOverCap
 pub type Damaged = reading.Damaged
 pub type MissingFile = reading.MissingFile
 pub type NotASeal = seals.NotASeal
+pub type BrokenSeal = sealing.BrokenSeal
 
 // Returns how many bytes of a file the entry takes: 36, plus the sizes of its two texts.
 pub fn encoded_size(entry: Entry) -> Size { encoding.encoded_size(entry) }
 
 // A journal that's open for appending. No file in its folder grows past `cap` bytes.
 //
-// Several tasks or programs may each open the same folder. They take turns, and an open or a commit
-// that meets another's turn fails at once with an `io.Error` whose reason is `:busy`.
+// Several tasks or programs may each open the same folder. They take turns, and an open, a commit
+// or a sealing that meets another's turn fails at once with an `io.Error` whose reason is `:busy`.
 pub unique type Journal { folder: grants.Writable, pub readonly cap: Size, end: Position }
 
 // Opens the journal in `folder`, and creates the folder if it's missing. If a crash has left part
@@ -233,6 +235,20 @@ pub fn Journal.append(edit self, entry: Entry) -> Position
   claim never uses files except [Journal.commit]
 
   @commit(@reserve(entry))
+}
+
+// Returns a seal of all that any writer has committed, to be kept outside the folder. It goes on
+// from `earlier`, whose entries it doesn't recheck, and needs no file before that seal's.
+pub fn Journal.seal(self, earlier: Seal = Seal.blank(1)) -> Seal
+    fails BrokenSeal | Damaged | MissingFile | io.Error uses files {
+  end = writing.in_turn(@folder, turn => turn.find_end(@end)) catch Damaged(damage) {
+    // A cut that broke the earlier seal is also damage, if this writer knew of what's gone.
+    sealing.check_length(@folder.readable, earlier)
+    fail damage
+  }
+
+  // All that's before `end` is on the disk and won't change, so it's read after the turn.
+  sealing.go_on(@folder.readable, earlier, end)
 }
 
 // Calls `replay` on this journal's folder.

@@ -5,6 +5,10 @@ pub type FileNumber = Int where it >= 1
 // A place in the journal, as a file's number and an offset into that file.
 pub data Position { file: FileNumber, offset: Size }
 
+pub fn is_before(at: Position, other: Position) -> Bool {
+  (at.file, at.offset) < (other.file, other.offset)
+}
+
 // The `size` bytes of a file that start at `offset`.
 pub data Span { file: FileNumber, offset: Size, size: Size }
 

@@ -68,10 +68,7 @@ pub fn replay<E>(folder: grants.Readable, from_file: FileNumber, visit: fn(Entry
 
   for file in from_file..=newest {
     scanned = scan(folder, Position { file, offset: 0 }, visit)
-
-    // A writer only moves on from a file that has at least one entry, and nothing after its last.
-    is_complete = scanned.end.offset > 0 and not scanned.has_leftovers()
-    if file < newest and not is_complete { fail Damaged { at: scanned.end } }
+    if file < newest and not scanned.is_complete() { fail Damaged { at: scanned.end } }
   }
 }
 
@@ -102,6 +99,9 @@ pub fn passed_over(folder: grants.Readable) -> Span? {
 pub data Scanned { end: Position, leftover_size: Size }
 
 pub fn Scanned.has_leftovers(self) -> Bool { @leftover_size > 0 }
+
+// A writer only moves on from a file that has at least one entry, and nothing after its last.
+pub fn Scanned.is_complete(self) -> Bool { @end.offset > 0 and not @has_leftovers() }
 
 pub fn Scanned.leftovers(self) -> Span? {
   if not @has_leftovers() { return none }

@@ -2,6 +2,8 @@
 
 import arrays
 import codec
+import sha256
+import ./encoding { Entry }
 import ./layout { FileNumber, Position }
 
 pub type EntryCount = Int where it >= 0
@@ -12,6 +14,22 @@ pub data Seal { count: EntryCount, end: Position, digest: [u8; 32] }
 // Returns the seal that covers nothing, and from which the entries of `file` go on.
 pub fn Seal.blank(file: FileNumber) -> Seal {
   Seal { count: 0, end: Position { file, offset: 0 }, digest: [0; 32] }
+}
+
+// Returns the seal that also covers the entry at `at`, or none if its count would overflow.
+pub fn Seal.with_entry(self, entry: Entry, at: Position) -> Seal? {
+  // An entry has only one encoding, so these are the bytes that are on the disk.
+  bytes = encoding.encode(entry)
+  var hash = sha256.Sha256.new()
+  hash.add(@digest)
+  hash.add(u64(at.file).be_bytes())
+  hash.add(u64(at.offset).be_bytes())
+  hash.add(bytes)
+  Seal {
+    count: try @count.checked_add(1),
+    end: Position { file: at.file, offset: at.offset + bytes.size },
+    digest: hash.digest(),
+  }
 }
 
 const version = "seal1"

@@ -170,6 +170,12 @@ pub fn Turn.catch_up(self, known: Position) -> Position {
   @recover(known)
 }
 
+// Like `catch_up`, but it lists the folder, so it finds the files that follow a missing one too.
+pub fn Turn.find_end(self, known: Position) -> Position {
+  is_in_newest = reading.newest_file(@folder.readable) == known.file
+  if is_in_newest { @catch_up(known) } else { @recover(known) }
+}
+
 // Settles any append that was interrupted, and returns where the journal's last entry ends. Older
 // files may have been archived, but it fails if the journal ends before `known`.
 pub fn Turn.recover(self, known: Position = layout.beginning) -> Position {

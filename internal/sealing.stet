@@ -1,0 +1,52 @@
+// Works out seals from a journal's files.
+
+import grants
+import ./layout { Position, is_before }
+import ./reading { Damaged, MissingFile }
+import ./seals { Seal }
+
+// The journal doesn't hold what this seal stands for.
+pub data BrokenSeal { seal: Seal }
+
+BrokenSeal is Shown {
+  fn text(self) -> LogLine { "the seal {@seal.text()} is broken" }
+}
+
+// Returns the seal of a journal that ends at `end`, going on from `earlier`.
+pub fn go_on(folder: grants.Readable, earlier: Seal, end: Position) -> Seal {
+  if earlier.end.file > end.file { fail MissingFile { file: earlier.end.file } }
+  check_length(folder, earlier)
+
+  // The file was too short when the end was found, though other writers have added to it since.
+  if is_before(end, earlier.end) { fail BrokenSeal { seal: earlier } }
+  extend(folder, earlier, end)
+}
+
+// Fails if the seal's file doesn't reach as far as the seal.
+pub fn check_length(folder: grants.Readable, seal: Seal) {
+  if seal.end == layout.beginning { return }  // A journal has no files until its first append.
+  stat = folder.stat(layout.file_name(seal.end.file)) else fail MissingFile { file: seal.end.file }
+  if stat.size < seal.end.offset { fail BrokenSeal { seal } }
+}
+
+// Adds each entry between the end of `earlier` and `end` to that seal, and reads nothing else.
+fn extend(folder: grants.Readable, earlier: Seal, end: Position) -> Seal {
+  require not is_before(end, earlier.end)
+
+  var seal = earlier
+  for file in earlier.end.file..=end.file {
+    start = if file == earlier.end.file { earlier.end } else { Position { file, offset: 0 } }
+    if start == end { break }
+
+    stop: Size? = if file == end.file { end.offset } else { none }
+    scanned = reading.scan(folder, start, stop, (entry, at) => {
+      // No journal has so many entries, so the earlier seal's count can't be true.
+      seal = seal.with_entry(entry, at) else fail BrokenSeal { seal: earlier }
+    })
+
+    is_whole = if file == end.file { scanned.end == end } else { scanned.is_complete() }
+    if not is_whole { fail Damaged { at: scanned.end } }
+  }
+
+  seal
+}

@@ -1,0 +1,118 @@
+import grants
+import system { FakeDisk }
+import ../internal/encoding { encode }
+import ../journal { BrokenSeal, Damaged, MissingFile, Position, Seal, Span }
+import ./helpers { file_sizes, open, removals }
+import ./seal_helpers {
+  cap, commit_range, file_1, file_2, file_3, fill, numbered, seal_a, seal_b, seal_c,
+}
+
+with Fs, Disk, FileInfo, FileControl = FakeDisk.new()
+
+fn cut(name: Str, size: Size) { Fs.write_file(name, Fs.files[name][..size]) }
+
+fn zero_from(name: Str, offset: Size) {
+  bytes = Fs.files[name]
+  Fs.write_file(name, bytes[..offset] + List.filled(bytes.size - offset, u8(0)))
+}
+
+test "a seal covers all that has been committed" {
+  var audit = open(cap)
+  expect audit.seal().text() == "seal1 0 1 0 " + "0".repeat(64)
+  commit_range(edit audit, 1, 1)
+  expect audit.seal().text()
+    == "seal1 1 1 100 bb8391e60dceed7da290fc11b2d42f62031e80e1ba9d95e31c828cf9864cd3fc"
+
+  commit_range(edit audit, 2, 10)
+  expect audit.seal() == seal_a
+  commit_range(edit audit, 11, 15)
+  expect audit.seal() == seal_b
+  commit_range(edit audit, 16, 25)
+  expect audit.seal() == seal_c
+}
+
+test "it's the same from any earlier seal, by any writer, and with an empty file at the end" {
+  idle = open(cap)
+  audit = fill()
+  if each(false, true) { Fs.write_file("00000004.journal", []) }
+  files = Fs.files
+
+  earlier = each(Seal.blank(1), seal_a, seal_b, seal_c)
+  expect audit.seal(earlier) == seal_c and idle.seal(earlier) == seal_c
+  expect Fs.files == files
+}
+
+test "sealing needs the earlier seal's file, and none before it" {
+  audit = fill()
+  grants.fake_folder().remove(file_1)
+  expect audit.seal(seal_b) == seal_c
+  expect audit.seal(seal_a) fails MissingFile { file: 1 }
+  expect audit.seal() fails MissingFile { file: 1 }
+  expect audit.seal(Seal.blank(2)).text()
+    == "seal1 15 3 500 17d4d9ce3f5f2b0c115a6eeddd783b8fd4e04a29684ba57f5cfbdf4c6ab98b07"
+  expect audit.seal(Seal.blank(4)) fails MissingFile { file: 4 }
+
+  for name in [file_2, file_3] { grants.fake_folder().remove(name) }
+  expect open(cap).seal(seal_a) fails MissingFile { file: 1 }
+}
+
+test "a writer that's behind doesn't take a gap in the files for the journal's end" {
+  idle = open(cap)
+  _ = fill()
+  grants.fake_folder().remove(file_2)
+  expect idle.seal() fails MissingFile { file: 2 }
+  expect idle.seal(seal_c) == seal_c
+}
+
+test "sealing reports damage in what it reads, and doesn't recheck the earlier seal's entries" {
+  audit = fill()
+  Fs.files[file_2][460] ^= 1
+  Fs.files[file_3][60] ^= 1
+  expect audit.seal(seal_a) fails Damaged { at: Position { file: 2, offset: 400 } }
+  expect audit.seal(seal_b) fails Damaged { at: Position { file: 3, offset: 0 } }
+  expect audit.seal(seal_c) == seal_c
+}
+
+test "an older file that's empty or ends in part of an entry is damage, as in a replay" {
+  audit = fill()
+  (size, offset) = each((0, 0), (750, 700))
+  cut(file_2, size)
+  expect audit.seal() fails Damaged { at: Position { file: 2, offset } }
+}
+
+test "a writer doesn't leave its own entries out of a seal, even if they look like a crash" {
+  audit = fill()
+  zero_from(file_3, 200)
+  expect audit.seal() fails Damaged { at: Position { file: 3, offset: 200 } }
+}
+
+test "an earlier seal is broken once a repair has removed its entries" {
+  idle = open(cap)
+  _ = fill()
+  zero_from(file_3, 200)
+
+  // The repair is either an open's, or the sealing's own.
+  audit = if each(false, true) { open(cap) } else { idle }
+  expect audit.seal(seal_c) fails BrokenSeal { seal: seal_c }
+  expect removals() == [Span { file: 3, offset: 200, size: 300 }]
+}
+
+test "so is one whose file has been cut, even for the writer of what's gone" {
+  audit = fill()
+  (name, earlier) = each((file_1, seal_a), (file_2, seal_b), (file_3, seal_c))
+  cut(name, each(0, 400, 499))
+  expect audit.seal(earlier) fails BrokenSeal { seal: earlier }
+}
+
+test "so is one whose count can't go any higher" {
+  earlier = Seal { ..seal_b, count: Int.max_value() }
+  expect fill().seal(earlier) fails BrokenSeal { seal: earlier }
+}
+
+test "sealing first settles an interrupted append, with a record of any removal" {
+  audit = fill()
+  Fs.write_file(file_3, Fs.files[file_3] + encode(numbered(26))[..50])
+  expect audit.seal() == seal_c
+  expect removals() == [Span { file: 3, offset: 500, size: 50 }]
+  expect file_sizes() == [1000, 1000, 500]
+}
