@@ -40,6 +40,8 @@ pub type Damaged = reading.Damaged
 pub type MissingFile = reading.MissingFile
 pub type NotASeal = seals.NotASeal
 pub type BrokenSeal = sealing.BrokenSeal
+pub type NoSeals = sealing.NoSeals
+pub type SealOutOfOrder = sealing.SealOutOfOrder
 
 // Returns how many bytes of a file the entry takes: 36, plus the sizes of its two texts.
 pub fn encoded_size(entry: Entry) -> Size { encoding.encoded_size(entry) }
@@ -269,6 +271,14 @@ pub fn replay<E>(
   claim if succeeds { reading.replay(from_file: from_file) returned _ } except [visit]
 
   reading.replay(folder, from_file, visit)
+}
+
+// Succeeds if the journal in `folder` still holds what each of the `kept` seals stands for, and
+// otherwise names the first that's broken. They have to be oldest first. `start` is trusted, and
+// nothing is read before its end, or after that of the last seal.
+pub fn check_seals(folder: grants.Readable, kept: [Seal], start: Seal = Seal.blank(1))
+    fails NoSeals | SealOutOfOrder | BrokenSeal | MissingFile | io.Error uses files.read {
+  sealing.check(folder, kept, start)
 }
 
 // Returns the bytes that a replay passes over at the end of the newest file, if there are any.

@@ -24,4 +24,9 @@ test "each failure's message says what went wrong, and where" {
   expect "{InDoubt { cause: io.Error { path: "00000001.journal", reason: :full } }}".starts_with(
     "the entry may or may not be in the journal: "
   )
+
+  blank = Seal.blank(2)
+  expect "{BrokenSeal { seal: blank }}" == "the seal \"{blank}\" is broken"
+  expect "{SealOutOfOrder { seal: blank }}"
+    == "the seal \"{blank}\" ends before the one ahead of it"
 }

@@ -1,4 +1,4 @@
-// Works out seals from a journal's files.
+// Works out seals from a journal's files, to make them and to check them.
 
 import grants
 import ./layout { Position, is_before }
@@ -10,6 +10,20 @@ pub data BrokenSeal { seal: Seal }
 
 BrokenSeal is Shown {
   fn text(self) -> LogLine { "the seal {@seal.text()} is broken" }
+}
+
+// A check was given no seals, and so would have vouched for nothing.
+pub data NoSeals {}
+
+NoSeals is Shown {
+  fn text(self) -> LogLine { "a check needs at least one seal" }
+}
+
+// This seal ends before the one that's ahead of it in a check.
+pub data SealOutOfOrder { seal: Seal }
+
+SealOutOfOrder is Shown {
+  fn text(self) -> LogLine { "the seal {@seal.text()} ends before the one ahead of it" }
 }
 
 // Returns the seal of a journal that ends at `end`, going on from `earlier`.
@@ -27,6 +41,26 @@ pub fn check_length(folder: grants.Readable, seal: Seal) {
   if seal.end == layout.beginning { return }  // A journal has no files until its first append.
   stat = folder.stat(layout.file_name(seal.end.file)) else fail MissingFile { file: seal.end.file }
   if stat.size < seal.end.offset { fail BrokenSeal { seal } }
+}
+
+pub fn check(folder: grants.Readable, seals: [Seal], start: Seal) {
+  if seals.is_empty() { fail NoSeals {} }
+  for i, seal in seals {
+    if is_before(seal.end, ahead_of(i, seals, start).end) { fail SealOutOfOrder { seal } }
+  }
+
+  for i, seal in seals {
+    if not is_sound(folder, ahead_of(i, seals, start), seal) { fail BrokenSeal { seal } }
+  }
+}
+
+fn ahead_of(i: Size, seals: [Seal], start: Seal) -> Seal {
+  if i == 0 { start } else { seals[i - 1] }
+}
+
+fn is_sound(folder: grants.Readable, earlier: Seal, seal: Seal) -> Bool {
+  found = extend(folder, earlier, seal.end) catch Damaged(_) | BrokenSeal(_) { return false }
+  found == seal
 }
 
 // Adds each entry between the end of `earlier` and `end` to that seal, and reads nothing else.

@@ -1,5 +1,6 @@
 // A journal of 25 entries in three files, and three of its seals.
 
+import grants
 import ../journal { Entry, Journal, Seal }
 import ./helpers { open }
 
@@ -36,4 +37,17 @@ pub fn fill() -> Journal {
   var audit = open(cap)
   commit_range(edit audit, 1, 25)
   audit
+}
+
+pub fn check(seals: [Seal], start: Seal = Seal.blank(1)) {
+  journal.check_seals(grants.fake_folder().readable, seals, start)
+}
+
+pub fn cut(name: Str, size: Size) {
+  grants.fake_folder().save(name, grants.fake_folder().readable.read(name)[..size])
+}
+
+pub fn zero_from(name: Str, offset: Size) {
+  bytes = grants.fake_folder().readable.read(name)
+  grants.fake_folder().save(name, bytes[..offset] + List.filled(bytes.size - offset, u8(0)))
 }

@@ -4,17 +4,10 @@ import ../internal/encoding { encode }
 import ../journal { BrokenSeal, Damaged, MissingFile, Position, Seal, Span }
 import ./helpers { file_sizes, open, removals }
 import ./seal_helpers {
-  cap, commit_range, file_1, file_2, file_3, fill, numbered, seal_a, seal_b, seal_c,
+  cap, commit_range, cut, file_1, file_2, file_3, fill, numbered, seal_a, seal_b, seal_c, zero_from,
 }
 
 with Fs, Disk, FileInfo, FileControl = FakeDisk.new()
-
-fn cut(name: Str, size: Size) { Fs.write_file(name, Fs.files[name][..size]) }
-
-fn zero_from(name: Str, offset: Size) {
-  bytes = Fs.files[name]
-  Fs.write_file(name, bytes[..offset] + List.filled(bytes.size - offset, u8(0)))
-}
 
 test "a seal covers all that has been committed" {
   var audit = open(cap)
