@@ -4,8 +4,10 @@
 import grants
 import system { FakeDisk }
 import ../internal/encoding { encode }
-import ../journal { Entry, InDoubt, Journal, Position, Span }
+import ../internal/layout { is_before }
+import ../journal { Entry, InDoubt, Journal, Position, Seal, Span }
 import ./helpers { file_sizes, open, passed_over, removals, sized }
+import ./seal_helpers { check }
 
 with Fs, Disk, FileInfo, FileControl = FakeDisk.new()
 
@@ -23,7 +25,14 @@ table Length | size: Size {
 }
 
 type Fault = no_fault | call(CallCount) | changes(Count) | sync_then_changes(Count) | power(Count)
-type Step = append(Writer, Length, Fault) | quit(Writer) | power_cut(Count) | drop_cache
+
+type Step =
+  | append(Writer, Length, Fault)
+  | seal(Writer, Fault)
+  | quit(Writer)
+  | power_cut(Count)
+  | drop_cache
+
 type Steps = List<Step> where it.size <= 24
 
 fn set_fault(fault: Fault) {
@@ -42,18 +51,28 @@ type History {
   journals: [Journal?; 2] = [none, none],
   committed: List<(Entry, Position)> = [],
   in_doubt: List<Entry> = [],
+  seals: List<Seal> = [Seal.blank(1)],
 }
 
-fn History.append(edit self, writer: Writer, entry: Entry, fault: Fault) {
+// Has the writer append the entry, or seal the journal if there's none.
+fn History.take_turn(edit self, writer: Writer, entry: Entry?, fault: Fault) {
   (leftovers, earlier_records) = (passed_over(), removals())
   set_fault(fault)
   {
     edit slot = @journals[Int(writer)]
     if slot is none { slot = open(cap) }
-    if edit slot is some(audit) { @committed.push((entry, audit.append(entry))) }
+    if edit slot is some(audit) {
+      if entry is some(added) {
+        @committed.push((added, audit.append(added)))
+      } else {
+        seal = audit.seal(@seals[@seals.size - 1])
+        expect @committed.all(((_, at)) => is_before(at, seal.end))
+        @seals.push(seal)
+      }
+    }
   } catch e {
     expect fault is not :no_fault
-    if e is InDoubt(_) { @in_doubt.push(entry) }
+    if e is InDoubt(_) and entry is some(added) { @in_doubt.push(added) }
   }
 
   if fault is :power(seed) { @cut_power(seed) }
@@ -69,7 +88,8 @@ fn History.append(edit self, writer: Writer, entry: Entry, fault: Fault) {
 
 fn History.apply(edit self, step: Step, label: Str) {
   match step {
-    :append(writer, length, fault) => @append(writer, sized(label, length.size), fault)
+    :append(writer, length, fault) => @take_turn(writer, sized(label, length.size), fault)
+    :seal(writer, fault) => @take_turn(writer, none, fault)
     :quit(writer) => @journals[Int(writer)] = none
     :power_cut(seed) => @cut_power(seed)
     :drop_cache => Fs.drop_cache()
@@ -87,6 +107,7 @@ fn History.expect_kept(self) {
   expect seen.filter(((entry, _)) => not @in_doubt.has(entry)) == @committed
   expect Set.of(seen.map(((entry, _)) => entry.actor)).size == seen.size
   expect file_sizes().all(size => size <= cap)
+  expect check(@seals) succeeds
 }
 
 test "a replay has each committed entry at its position, and no abandoned one" (steps: Steps) {
@@ -96,7 +117,7 @@ test "a replay has each committed entry at its position, and no abandoned one" (
     history.expect_kept()
   }
 
-  history.append(:one, sized("last", 40), :no_fault)
+  history.take_turn(:one, sized("last", 40), :no_fault)
   history.cut_power(0)
   history.expect_kept()
 }
@@ -104,7 +125,7 @@ test "a replay has each committed entry at its position, and no abandoned one" (
 test "leftovers on the disk stay or have a record" (length: Length, is_blank: Bool, steps: Steps) {
   // One writer is open before they're there, so either a commit or an open may meet them.
   var history = History {}
-  history.append(:one, sized("first", 100), :no_fault)
+  history.take_turn(:one, sized("first", 100), :no_fault)
   size = length.size - 1
   leftovers = if is_blank {
     List.filled(size, u8(0))
@@ -122,7 +143,7 @@ test "leftovers on the disk stay or have a record" (length: Length, is_blank: Bo
     expect Fs.files["00000001.journal"] == bytes or removals().has(record)
   }
 
-  history.append(:one, sized("last", 40), :no_fault)
+  history.take_turn(:one, sized("last", 40), :no_fault)
   history.cut_power(0)
   expect removals().has(record)
 }
