@@ -1,5 +1,7 @@
 // A seal, and the one line of text that stands for it.
 
+part seals_laws
+
 import arrays
 import codec
 import sha256
@@ -18,17 +20,28 @@ pub fn Seal.blank(file: FileNumber) -> Seal {
 
 // Returns the seal that also covers the entry at `at`, or none if its count would overflow.
 pub fn Seal.with_entry(self, entry: Entry, at: Position) -> Seal? {
+  claim (result is none) == (@count == Int.max_value())
+  claim if result is some(next) {
+    next.count == @count + 1
+      and next.end.file == at.file
+      and next.end.offset == at.offset + encoding.encoding(entry).size
+      and next.digest == sha256.sha256_of(hashed(@digest, entry, at))
+  }
+
   // An entry has only one encoding, so these are the bytes that are on the disk.
   bytes = encoding.encode(entry)
+  prefix = concat([@digest, u64(at.file).be_bytes(), u64(at.offset).be_bytes()])
+  prove prefix + bytes == hashed(@digest, entry, at)
+
   var hash = sha256.Sha256.new()
-  hash.add(@digest)
-  hash.add(u64(at.file).be_bytes())
-  hash.add(u64(at.offset).be_bytes())
-  hash.add(bytes)
+  spec empty = hash
+  hash.add(prefix)
+  proof hash.add_appends_input(empty, [], prefix)
+  proof hash.digest_after_matches_spec(prefix, bytes)
   Seal {
     count: try @count.checked_add(1),
     end: Position { file: at.file, offset: at.offset + bytes.size },
-    digest: hash.digest(),
+    digest: hash.digest_with(bytes),
   }
 }
 
@@ -49,6 +62,8 @@ NotASeal is Shown {
 
 // Returns the seal that has exactly this text.
 pub fn Seal.parse(text: Str) -> Seal fails NotASeal {
+  claim every seal: Seal { (succeeds and result == seal) == (text == seal.text()) }
+
   seal = read_fields(text) else fail NotASeal {}
 
   // This refuses other ways to spell the same fields, such as capitals and leading zeros.
@@ -57,6 +72,12 @@ pub fn Seal.parse(text: Str) -> Seal fails NotASeal {
 }
 
 fn read_fields(text: Str) -> Seal? {
+  claim every seal: Seal {
+    if text == seal.text() { result == seal }
+  } by {
+    text_has_fields(seal)
+  }
+
   [_, count, file, offset, digest] = text.split(' ').list() else return none
   Seal {
     count: try EntryCount.of(try count.to_int()),
