@@ -243,6 +243,45 @@ pub fn Journal.append(edit self, entry: Entry) -> Position
 // from `earlier`, whose entries it doesn't recheck, and needs no file before that seal's.
 pub fn Journal.seal(self, earlier: Seal = Seal.blank(1)) -> Seal
     fails BrokenSeal | Damaged | MissingFile | io.Error uses files {
+  // The seal goes as far as the end that was found in a turn, once all before it was settled.
+  claim before writing.Turn.find_end(_, _) { writing.has_lock() }
+  claim if succeeds {
+    last writing.Turn.find_end returned found
+      and last sealing.extend(_, from, end) returned seal
+      and from == earlier
+      and end == found
+      and result == seal
+  }
+
+  // That turn is over before the entries are read for the seal.
+  claim writing.in_turn.calls.size <= 1
+  claim before sealing.extend(_, _, _) { writing.in_turn returned _ and writing.is_settled() }
+  claim never uses files except [files.read, writing.in_turn, writing.Turn.find_end]
+
+  // No bytes go without a record that's safely on disk, and nor do this writer's own entries.
+  claim before grants.File.resize(file, size) {
+    writing.is_lock(file) or writing.is_recorded(file, size)
+  }
+
+  claim before writing.Turn.cut(_, at) { (at.file, at.offset) >= (@end.file, @end.offset) }
+
+  // Nothing is removed, renamed or added to, whichever helper might do it.
+  claim never uses files except [
+    files.read,
+    grants.Writable.with_open,
+    grants.Writable.save_with,
+    grants.File.lock,
+    grants.File.resize,
+    grants.File.sync,
+  ]
+
+  claim never uses grants.Writable.save_with except [writing.Turn.repair]
+  claim never uses grants.File.resize except [
+    writing.Turn.mark,
+    writing.Turn.unmark,
+    writing.Turn.cut,
+  ]
+
   end = writing.in_turn(@folder, turn => turn.find_end(@end)) catch Damaged(damage) {
     // A cut that broke the earlier seal is also damage, if this writer knew of what's gone.
     sealing.check_length(@folder.readable, earlier)
@@ -278,6 +317,8 @@ pub fn replay<E>(
 // nothing is read before its end, or after that of the last seal.
 pub fn check_seals(folder: grants.Readable, kept: [Seal], start: Seal = Seal.blank(1))
     fails NoSeals | SealOutOfOrder | BrokenSeal | MissingFile | io.Error uses files.read {
+  claim if succeeds { sealing.check(seals: kept, start: start) returned _ }
+
   sealing.check(folder, kept, start)
 }
 

@@ -154,6 +154,13 @@ pub fn scan<E>(
       }
   } except [visit]
 
+  // It reads nothing before `start`, or from `stop` on.
+  claim before grants.Readable.read_bytes_at(_, name, at, size) {
+    name == layout.file_name(start.file)
+      and at >= start.offset
+      and if stop is some(end) { at + size <= end }
+  } except [visit]
+
   claim never uses files except [files.read, visit]
 
   var at = start, wanted: Size = read_size

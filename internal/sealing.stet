@@ -44,6 +44,32 @@ pub fn check_length(folder: grants.Readable, seal: Seal) {
 }
 
 pub fn check(folder: grants.Readable, seals: [Seal], start: Seal) {
+  spec ends = ([start] + seals).map(seal => (seal.end.file, seal.end.offset))
+  spec is_in_order = every i in 0..seals.size { ends[i] <= ends[i + 1] }
+  claim (fails NoSeals) == seals.is_empty()
+  claim (fails SealOutOfOrder(_)) == not is_in_order
+
+  // Each seal is worked out again in turn, from the one ahead of it, until one doesn't match.
+  claim before extend(_, earlier, end) {
+    done = extend.calls.size
+    done < seals.size
+      and end == seals[done].end
+      and if done == 0 {
+        earlier == start
+      } else {
+        earlier == seals[done - 1] and last extend returned found and found == earlier
+      }
+  }
+
+  claim if succeeds {
+    extend.calls.size == seals.size and last extend returned found and found == seals.last()
+  }
+
+  claim if fails BrokenSeal(broken) {
+    seals.get(extend.calls.size - 1) == broken.seal
+      and not (last extend returned found and found == broken.seal)
+  }
+
   if seals.is_empty() { fail NoSeals {} }
   for i, seal in seals {
     if is_before(seal.end, ahead_of(i, seals, start).end) { fail SealOutOfOrder { seal } }
@@ -67,8 +93,36 @@ fn is_sound(folder: grants.Readable, earlier: Seal, seal: Seal) -> Bool {
 fn extend(folder: grants.Readable, earlier: Seal, end: Position) -> Seal {
   require not is_before(end, earlier.end)
 
+  // The files are scanned in order, from the earlier seal's end and no further than `end`.
+  claim before reading.scan(_, start, stop, _) {
+    start.file == earlier.end.file + reading.scan.calls.size
+      and start.file <= end.file
+      and start.offset == (if start.file == earlier.end.file { earlier.end.offset } else { 0 })
+      and if start.file == end.file { stop == end.offset } else { stop is none }
+  }
+
+  // Success means that all of that was scanned, and that it held nothing but whole entries.
+  claim if succeeds {
+    has_last_file = end.offset > (if end.file == earlier.end.file { earlier.end.offset } else { 0 })
+    reading.scan never failed
+      and reading.scan.calls.size
+        == end.file - earlier.end.file + (if has_last_file { 1 } else { 0 })
+      and every reading.scan(_, _, _, _) returned scanned {
+        scanned.end == end
+          or (scanned.end.file < end.file
+            and scanned.end.offset > 0
+            and not scanned.has_leftovers())
+      }
+  }
+
+  // As many entries are added to the seal as those scans found.
+  claim if succeeds { Seal.with_entry.calls.size == reading.report.calls.size }
+
   var seal = earlier
   for file in earlier.end.file..=end.file {
+    invariant Seal.with_entry.calls.size == reading.report.calls.size
+    invariant reading.scan.calls.size == file - earlier.end.file
+
     start = if file == earlier.end.file { earlier.end } else { Position { file, offset: 0 } }
     if start == end { break }
 

@@ -172,6 +172,8 @@ pub fn Turn.catch_up(self, known: Position) -> Position {
 
 // Like `catch_up`, but it lists the folder, so it finds the files that follow a missing one too.
 pub fn Turn.find_end(self, known: Position) -> Position {
+  claim never uses files except [files.read, Turn.recover]
+
   is_in_newest = reading.newest_file(@folder.readable) == known.file
   if is_in_newest { @catch_up(known) } else { @recover(known) }
 }
