@@ -1,8 +1,8 @@
 // Runs the journal on the real disk: with many small entries, with two that each fill 64 MiB, with
-// several writers at once, and with a repair that removes 64 MiB.
+// several writers at once, and with a repair that removes 64 MiB. Each of those is also sealed.
 import grants
 import io
-import journal { CapOverFolderLimit, Entry, Journal, Span }
+import journal { BrokenSeal, CapOverFolderLimit, Entry, Journal, Seal, Span }
 import tasks
 
 fn numbered(number: Int, change_size: Size) -> Entry {
@@ -28,6 +28,10 @@ fn fill_and_replay(folder: Path, cap: Size, count: Size, size: Size) {
   sizes = io.list(folder).map(file => file.stat.size)
   if seen != count or sizes.sum() != count * size { panic("{seen} entries in {sizes.sum()} bytes") }
   if sizes.any(file_size => file_size > cap) { panic("a file is over the cap") }
+
+  seal = Seal.parse(audit.seal().text())
+  if seal.count != count { panic("the seal covers {seal.count} entries") }
+  journal.check_seals(grants.readable(folder), [seal])
 }
 
 // A writer that's refused its turn tries again. Each needs far fewer tries than this allows.
@@ -46,8 +50,12 @@ fn when_free<T: Owned, E>(work: fn() -> T fails E | io.Error) -> T fails E | io.
 fn write_at_once(folder: Path, writers: Size, each_writes: Size) {
   _ = tasks.map_index(writers, writer => {
     var audit = when_free(() => Journal.open(grants.writable(folder), 1000))
+    var seal = Seal.blank(1)
     for count in 0..each_writes {
       _ = when_free(() => audit.append(numbered(writer * each_writes + count, 60)))
+      next = when_free(() => audit.seal(seal))
+      journal.check_seals(grants.readable(folder), [seal, next])
+      seal = next
       _ = tasks.sleep(1ms)
     }
   })
@@ -64,6 +72,7 @@ fn write_at_once(folder: Path, writers: Size, each_writes: Size) {
 fn remove_zeros(folder: Path, cap: Size) {
   var audit = Journal.open(grants.writable(folder), cap)
   _ = audit.append(numbered(0, 60))
+  seal = audit.seal()
   io.open_to_write("{folder}/00000001.journal").resize(cap)
 
   zeros = Span { file: 1, offset: 100, size: Size(cap - 100) }
@@ -72,6 +81,12 @@ fn remove_zeros(folder: Path, cap: Size) {
   _ = audit.append(numbered(1, 60))
   if journal.passed_over(readable) is not none { panic("the zeros weren't removed") }
   if journal.removals(readable) != [zeros] { panic("the removal wasn't recorded") }
+  journal.check_seals(readable, [seal, audit.seal(seal)])
+
+  var vast = seal
+  vast.end.offset = 1 << 56
+  journal.check_seals(readable, [vast]) catch BrokenSeal(_) { return }
+  panic("a seal that ends past its file passed")
 }
 
 fn is_refused(folder: Path, limit: Size, cap: Size) -> Bool {

@@ -1,8 +1,9 @@
 import grants
 import system { FakeDisk }
 import ../internal/encoding { encode }
+import ../internal/sealing { go_on }
 import ../journal { BrokenSeal, Damaged, MissingFile, Position, Seal, Span }
-import ./helpers { file_sizes, open, removals }
+import ./helpers { file_sizes, open, removals, sized }
 import ./seal_helpers {
   cap, commit_range, cut, file_1, file_2, file_3, fill, numbered, seal_a, seal_b, seal_c, zero_from,
 }
@@ -66,6 +67,14 @@ test "sealing reports damage in what it reads, and doesn't recheck the earlier s
   expect audit.seal(seal_c) == seal_c
 }
 
+test "an earlier seal that now ends in the middle of an entry reads as damage" {
+  _ = fill()
+  cut(file_3, 400)
+  var audit = open(cap)
+  _ = audit.append(sized("longer", 150))
+  expect audit.seal(seal_c) fails Damaged { at: seal_c.end }
+}
+
 test "an older file that's empty or ends in part of an entry is damage, as in a replay" {
   audit = fill()
   (size, offset) = each((0, 0), (750, 700))
@@ -95,6 +104,12 @@ test "so is one whose file has been cut, even for the writer of what's gone" {
   (name, earlier) = each((file_1, seal_a), (file_2, seal_b), (file_3, seal_c))
   cut(name, each(0, 400, 499))
   expect audit.seal(earlier) fails BrokenSeal { seal: earlier }
+}
+
+test "and one that was past the journal's end, though its file has grown back since the turn" {
+  _ = fill()
+  end = Position { file: 3, offset: 200 }
+  expect go_on(grants.fake_folder().readable, seal_c, end) fails BrokenSeal { seal: seal_c }
 }
 
 test "so is one whose count can't go any higher" {
