@@ -25,7 +25,7 @@ CapOverFolderLimit is Shown {
 }
 
 // A write failed with `cause`, and so did taking it back. The entry is treated as after a crash:
-// the next open or commit keeps it if it's whole, and otherwise removes it.
+// the next open, commit or sealing keeps it if it's whole, and otherwise removes it.
 pub data InDoubt { cause: io.Error }
 
 InDoubt is Shown {
