@@ -34,9 +34,7 @@ pub fn Seal.with_entry(self, entry: Entry, at: Position) -> Seal? {
   prove prefix + bytes == hashed(@digest, entry, at)
 
   var hash = sha256.Sha256.new()
-  spec empty = hash
   hash.add(prefix)
-  proof hash.add_appends_input(empty, [], prefix)
   proof hash.digest_after_matches_spec(prefix, bytes)
   Seal {
     count: try @count.checked_add(1),

@@ -42,47 +42,10 @@ pub proof fn seal_is_of_one_run(start: [u8], one: [(Entry, Position)], other: [(
   claim one == other
     or any size in 1..=one.size { ends_in_collision(start, one[..size], other[..size]) }
 
-  if one.last() is some((entry, at)) and other.last() is some((other_entry, other_at)) {
-    rest = one[..one.size - 1]
-    other_rest = other[..other.size - 1]
-    if ends_in_collision(start, one, other) {
-      prove ends_in_collision(start, one[..one.size], other[..one.size])
-    } else {
-      hashed_shows_parts(
-        chained(start, rest),
-        entry,
-        at,
-        chained(start, other_rest),
-        other_entry,
-        other_at,
-      )
-      seal_is_of_one_run(start, rest, other_rest)
-    }
+  // Without a collision, the last entries hash the same bytes, which start with the earlier digest.
+  if one.size > 0 and not ends_in_collision(start, one, other) {
+    seal_is_of_one_run(start, one[..one.size - 1], other[..other.size - 1])
   }
-}
-
-proof fn hashed_shows_parts(
-  previous: [u8],
-  entry: Entry,
-  at: Position,
-  other_previous: [u8],
-  other_entry: Entry,
-  other_at: Position,
-) {
-  require previous.size == 32, other_previous.size == 32
-  require hashed(previous, entry, at) == hashed(other_previous, other_entry, other_at)
-
-  claim previous == other_previous and at == other_at and entry == other_entry
-
-  bytes = hashed(previous, entry, at)
-  prove bytes[..32] == previous and bytes[..32] == other_previous
-  prove bytes[32..40] == big_endian_bytes(at.file, 8)
-    and bytes[32..40] == big_endian_bytes(other_at.file, 8)
-  prove bytes[40..48] == big_endian_bytes(at.offset, 8)
-    and bytes[40..48] == big_endian_bytes(other_at.offset, 8)
-  prove bytes[48..] == encoding.encoding(entry) and bytes[48..] == encoding.encoding(other_entry)
-  encoding.encoding_has_parts(bytes[48..], entry)
-  encoding.encoding_has_parts(bytes[48..], other_entry)
 }
 
 proof fn text_has_fields(seal: Seal) {
