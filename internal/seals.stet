@@ -2,7 +2,6 @@
 
 part seals_laws
 
-import arrays
 import codec
 import sha256
 import ./encoding { Entry }
@@ -83,6 +82,15 @@ fn read_fields(text: Str) -> Seal? {
       file: try FileNumber.of(try file.to_int()),
       offset: try Size.of(try offset.to_int()),
     },
-    digest: try arrays.from_list<32, u8>(try codec.from_hex(digest)),
+    digest: try read_digest(digest),
   }
+}
+
+fn read_digest(hex: Str) -> [u8; 32]? {
+  bytes = try codec.from_hex(hex)
+  if bytes.size != 32 { return none }
+
+  var digest = [u8(0); 32]
+  for i in 0..32 { digest[i] = bytes[i] }
+  digest
 }
