@@ -13,7 +13,7 @@
 10. A check never passes if an entry has been changed, moved, added or removed in the stretch that it checks, short of a SHA-256 collision.
 11. No crash, power cut, disk error or other writer breaks a seal that I've been given.
 
-Damage that looks just like a crash is taken for one, which is the one exception to rules 6 and 7. The entries that it covers are removed, and rule 8 leaves a record of that. A seal that covered them is broken by that damage, and stays so.
+Damage that looks just like a crash is taken for one, which is the one exception to rules 6 and 7. The entries that it covers are removed, and rule 8 leaves a record of that. A seal that covered them is broken by that damage.
 
 ## Other rules
 - The end of the newest file is taken for a crash if whatever is left of its first four bytes is an entry's marker, and either it stops early, or all that it has in one 512-byte sector is zeros, every byte of a checksum before that sector is right, and no later entry is found. One changed byte can look so, as when it zeroes the last nonzero byte that the entry has in a sector, or the entry's text fills a sector with NULs. So can zeros from an entry's start to the end of the file, however many committed entries they cover.
