@@ -1,5 +1,8 @@
 # Notes
 
+## Open question
+- Should a salvage search on for entries after a header that it can't recover, as when a whole sector is lost? It doesn't, so that gap runs to the file's end. An entry's text can quote another entry byte for byte, and a search would hand that over as if it had been committed, against rule 7.
+
 ## Rules that must always hold
 1. What I append is what I read back, in the same order, and two different entries never look alike on disk.
 2. An entry is whole in one file. It's never split across two.
@@ -7,11 +10,13 @@
 4. An entry that's too large for any file is refused with its size, and nothing is written.
 5. An append that I start is either committed or abandoned, and an abandoned one leaves no bytes on disk.
 6. Once I'm told that an entry is committed, no crash, disk error or other writer loses it.
-7. Damage is reported. It's never replayed as an entry, and a repair never deletes an entry that's still whole.
+7. Damage is reported. It's never replayed or salvaged as an entry, and a repair never deletes an entry that's still whole.
 8. No repair removes a byte without a record that covers it, whatever crash, power cut or disk error interrupts it.
 9. The journal never changes or deletes a record.
 10. A check never passes if an entry has been changed, moved, added or removed in the stretch that it checks, short of a SHA-256 collision.
 11. No crash, power cut, disk error or other writer breaks a seal that I've been given.
+12. A salvage gives every entry that a replay would, in the same order and at the same position.
+13. If a salvage succeeds and the files don't change meanwhile, each byte of the files that it covers is in exactly one of its entries or gaps.
 
 Damage that looks just like a crash is taken for one, which is the one exception to rules 6 and 7. The entries that it covers are removed, and rule 8 leaves a record of that. A seal that covered them is broken by that damage.
 
@@ -24,15 +29,16 @@ Damage that looks just like a crash is taken for one, which is the one exception
 - Entries are in the order of their commits. Their times are the caller's, and aren't checked.
 - A reservation doesn't hold space on the disk, so its commit can still fail.
 - A writer never waits for another, since that would need a timer as well as the folder.
-- A replay that runs during a commit may see that entry, even if its sync then fails and it's taken back. It's then the last entry that the replay sees.
-- A replay visits the entries before any damage, and then fails, so no call reads the rest of that file, even the entries that a writer which was already open has committed since. To judge the damage, it or an open reads the rest of that file into memory.
+- A replay or a salvage that runs during a commit may see that entry, even if its sync then fails and it's taken back. It's then the last entry that it sees.
+- A replay visits the entries before any damage, and then fails, so only a salvage gives the rest of that file, including the entries that a writer which was already open has committed since. To judge the damage, it or an open reads the rest of that file into memory.
+- A salvage only hands over a gap once it has found where that ends, so a disk error can come in its place.
 - A writer refuses to open a journal whose newest file is damaged, and leaves that file as it is. One that's already open only rereads the file for a repair, and then refuses too. To go on, create an empty file with the next number. Opens and commits don't read older files.
 - A rollover whose write fails may leave the new file empty, and the next entry goes there.
 - After an interrupted commit, the next writer replaces the newest file with a copy, and needs room for that. Until then journal.lock may hold one byte, and it's otherwise empty. A power cut during the copy can leave it as a hidden file, which the journal ignores and may never remove.
 - The cap can be raised between runs. It can only be lowered as far as the largest file in the folder. A writer that's still open with a lower cap fails with the reason `:too_large` when it has to read a file that's over that cap.
 - A program that was built with a version of the package from before records ignores them, and makes none when it repairs.
 - The newest file has to stay in the folder. If all are removed, a journal that's opened afterward starts again at 1.
-- A folder with no journal files replays as no entries, and files with other names are ignored.
+- A folder with no journal files replays and salvages as no entries, and files with other names are ignored.
 - Sealing finds the journal's end as a commit does. So damage in the newest file that would stop that writer's commit stops its sealing too, even if the earlier seal covers that part.
 - Sealing fails as damaged if entries that its writer knows of are gone, even where a replay would take that for a crash. It also does if the earlier seal now ends in the middle of an entry. If that seal's file is shorter than its offset, it names the seal as broken instead.
 - A check trusts all that's before its start, even if that file is now shorter than the start's offset. It needs no file for a seal that ends where the one ahead of it does.
