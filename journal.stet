@@ -10,6 +10,7 @@ import ./internal/encoding
 import ./internal/layout
 import ./internal/reading
 import ./internal/records
+import ./internal/salvaging
 import ./internal/sealing
 import ./internal/seals
 import ./internal/writing { is_numbered }
@@ -25,6 +26,9 @@ pub type Position = layout.Position
 
 // Some bytes of a file, as its number, the offset at which they start, and how many there are.
 pub type Span = layout.Span
+
+// What a salvage hands over: `:entry(entry, at)`, or `:gap(span)` for bytes that it stepped over.
+pub type Salvaged = salvaging.Salvaged
 
 // One line that stands for a stretch of entries. `seal.text()` gives that line, `Seal.parse(text)`
 // reads it, and `Seal.blank(file)` is the seal that covers nothing.
@@ -310,6 +314,13 @@ pub fn replay<E>(
   claim if succeeds { reading.replay(from_file: from_file) returned _ } except [visit]
 
   reading.replay(folder, from_file, visit)
+}
+
+// Like `replay`, but at damage it passes `visit` a gap, and goes on with the next entry that it can
+// find. What a replay passes over is a gap too, and so is an empty file before the newest.
+pub fn salvage<E>(folder: grants.Readable, from_file: FileNumber = 1, visit: fn(Salvaged) fails E)
+    fails E | MissingFile | io.Error uses files.read {
+  salvaging.salvage(folder, from_file, visit)
 }
 
 // Succeeds if the journal in `folder` still holds what each of the `kept` seals stands for, and

@@ -23,7 +23,7 @@ MissingFile is Shown {
 }
 
 // How much of a file is read at a time, unless one entry needs more.
-const read_size = 1 << 16
+pub const read_size = 1 << 16
 
 pub fn newest_file(folder: grants.Readable) -> FileNumber? {
   claim if succeeds {
@@ -35,6 +35,17 @@ pub fn newest_file(folder: grants.Readable) -> FileNumber? {
   }
 
   folder.list_names(".").filter_map(name => layout.file_number(name)).max()
+}
+
+// Returns the last file to read for a reader that starts at `from_file`, if there are any.
+pub fn newest_from(folder: grants.Readable, from_file: FileNumber) -> FileNumber? {
+  newest = newest_file(folder) else {
+    if from_file == 1 { return none }  // A journal has no files until its first append.
+    fail MissingFile { file: from_file }
+  }
+
+  if from_file > newest { fail MissingFile { file: from_file } }
+  newest
 }
 
 pub fn replay<E>(folder: grants.Readable, from_file: FileNumber, visit: fn(Entry, Position) fails E)
@@ -59,13 +70,7 @@ pub fn replay<E>(folder: grants.Readable, from_file: FileNumber, visit: fn(Entry
       }
   } except [visit]
 
-  newest = newest_file(folder) else {
-    if from_file == 1 { return }  // A journal has no files until its first append.
-    fail MissingFile { file: from_file }
-  }
-
-  if from_file > newest { fail MissingFile { file: from_file } }
-
+  newest = newest_from(folder, from_file) else return
   for file in from_file..=newest {
     scanned = scan(folder, Position { file, offset: 0 }, visit)
     if file < newest and not scanned.is_complete() { fail Damaged { at: scanned.end } }
@@ -207,7 +212,7 @@ fn report<E>(entry: Entry, at: Position, visit: fn(Entry, Position) fails E) fai
   visit(entry, at)
 }
 
-fn read_from(folder: grants.Readable, at: Position, size: Size) -> List<u8> {
+pub fn read_from(folder: grants.Readable, at: Position, size: Size) -> List<u8> {
   folder.read_bytes_at(layout.file_name(at.file), at.offset, size) catch e {
     if e.reason is :missing { fail MissingFile { file: at.file } }
     fail e

@@ -1,0 +1,94 @@
+import grants
+import io
+import system { FakeDisk }
+import ../internal/encoding { encode }
+import ../journal { MissingFile, Position, Salvaged }
+import ./helpers { open, sized }
+import ./salvage_helpers { gap, salvaged }
+import ./seal_helpers { cap, cut, file_1, file_2, file_3, fill, numbered, zero_from }
+
+with Fs, Disk, FileInfo, FileControl = FakeDisk.new()
+
+// Returns the numbered entries from `first` to `last`, where they are in files of `per_file` each.
+fn entries(first: Int, last: Int, per_file: Int = 10) -> List<Salvaged> {
+  List.filled_by(last - first + 1, i => {
+    index = first + i - 1
+    at = Position { file: index / per_file + 1, offset: index % per_file * 100 }
+    Salvaged.entry(numbered(first + i), at)
+  })
+}
+
+test "a salvage of a sound journal gives what a replay does, and no gap" {
+  _ = fill()
+  if each(false, true) { Fs.write_file("00000004.journal", []) }
+  var replayed = List<Salvaged>()
+  journal.replay(grants.fake_folder().readable, (entry, at) => replayed.push(:entry(entry, at)))
+  expect salvaged() == replayed and replayed == entries(1, 25)
+  expect salvaged(from_file: 2) == entries(11, 25)
+}
+
+test "a salvage of a folder with no journal files gives nothing" {
+  Fs.write_file("README", "not a journal file")
+  expect salvaged() == []
+  expect salvaged(from_file: 2) fails MissingFile { file: 2 }
+}
+
+test "zeros to the end of a file are one gap" {
+  _ = fill()
+  zero_from(file_1, 650)
+  expect salvaged() == entries(1, 6) + gap(1, 600, 400) + entries(11, 25)
+}
+
+test "what's left of an entry in a file that was cut is a gap" {
+  _ = fill()
+  cut(file_2, 750)
+  expect salvaged() == entries(1, 17) + gap(2, 700, 50) + entries(21, 25)
+}
+
+test "an empty file before the newest is a gap of no bytes" {
+  _ = fill()
+  cut(file_2, 0)
+  expect salvaged() == entries(1, 10) + gap(2, 0, 0) + entries(21, 25)
+}
+
+test "what a crash left is a gap, until an open removes it" {
+  _ = fill()
+  Fs.write_file(file_3, Fs.files[file_3] + encode(numbered(26))[..50])
+  before = Fs.files
+  expect salvaged() == entries(1, 25) + gap(3, 500, 50)
+  expect Fs.files == before
+
+  _ = open(cap)
+  expect salvaged() == entries(1, 25)
+}
+
+test "a missing file ends a salvage, unless that starts after it" {
+  _ = fill()
+  grants.fake_folder().remove(file_2)
+  var seen = List<Salvaged>()
+  expect journal.salvage(grants.fake_folder().readable, item => seen.push(item)) fails MissingFile {
+    file: 2,
+  }
+
+  expect seen == entries(1, 10)
+  expect salvaged(from_file: 3) == entries(21, 25)
+  expect salvaged(from_file: 4) fails MissingFile { file: 4 }
+}
+
+test "whichever call of a salvage fails, it doesn't pass for a gap or the end of the journal" {
+  large = sized("large", 70_000)
+  Fs.write_file(file_1, encode(large) + List.filled(200_000, u8(0)))
+  Fs.write_file(file_2, encode(numbered(11)))
+  Fs.failing_calls = [each(0..40)]
+
+  all = [Salvaged.entry(large, Position { file: 1, offset: 0 })]
+    + gap(1, 70_000, 200_000)
+    + entries(11, 11)
+  var seen = List<Salvaged>()
+  journal.salvage(grants.fake_folder().readable, item => seen.push(item)) catch io.Error(_) {
+    expect seen == all.first_items(seen.size)
+    return
+  }
+
+  expect seen == all
+}
