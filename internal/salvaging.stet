@@ -5,6 +5,7 @@ import io
 import ./encoding { Entry }
 import ./layout { FileNumber, Position, Span }
 import ./reading { MissingFile }
+import ./stepping
 
 pub type Salvaged = entry(Entry, Position) | gap(Span)
 
@@ -27,11 +28,12 @@ fn salvage_file<E>(folder: grants.Readable, file: FileNumber, visit: fn(Salvaged
     bytes = reading.read_from(folder, Position { file, offset }, wanted)
     is_last_read = bytes.size < wanted
     var rest = bytes[..]
-    while encoding.decode_first(rest) is some(entry) {
-      size = encoding.encoded_size(entry)
+    while stepping.next_entry(rest) is some((skipped, entry)) {
+      size = skipped + encoding.encoded_size(entry)
       if size == rest.size and not is_last_read { break }
 
-      visit(:entry(entry, Position { file, offset }))
+      if skipped > 0 { visit(:gap(Span { file, offset, size: skipped })) }
+      visit(:entry(entry, Position { file, offset: offset + skipped }))
       offset += size
       rest = rest[size..]
     }

@@ -2,10 +2,10 @@ import grants
 import io
 import system { FakeDisk }
 import ../internal/encoding { encode }
-import ../journal { MissingFile, Position, Salvaged }
+import ../journal { Damaged, MissingFile, Position, Salvaged, Span }
 import ./helpers { open, sized }
 import ./salvage_helpers { gap, salvaged }
-import ./seal_helpers { cap, cut, file_1, file_2, file_3, fill, numbered, zero_from }
+import ./seal_helpers { cap, commit_range, cut, file_1, file_2, file_3, fill, numbered, zero_from }
 
 with Fs, Disk, FileInfo, FileControl = FakeDisk.new()
 
@@ -17,6 +17,8 @@ fn entries(first: Int, last: Int, per_file: Int = 10) -> List<Salvaged> {
     Salvaged.entry(numbered(first + i), at)
   })
 }
+
+fn flip(name: Str, offset: Size) { Fs.files[name][offset] ^= 1 }
 
 test "a salvage of a sound journal gives what a replay does, and no gap" {
   _ = fill()
@@ -31,6 +33,30 @@ test "a salvage of a folder with no journal files gives nothing" {
   Fs.write_file("README", "not a journal file")
   expect salvaged() == []
   expect salvaged(from_file: 2) fails MissingFile { file: 2 }
+}
+
+test "a flipped byte costs just its entry, and a replay still fails there" {
+  _ = fill()
+  flip(file_2, each(232..300))
+  before = Fs.files
+  expect salvaged() == entries(1, 12) + gap(2, 200, 100) + entries(14, 25)
+  expect Fs.files == before
+
+  var replayed = List<Salvaged>()
+  folder = grants.fake_folder().readable
+  expect journal.replay(folder, (entry, at) => replayed.push(:entry(entry, at))) fails Damaged {
+    at: Position { file: 2, offset: 200 },
+  }
+
+  expect replayed == entries(1, 12)
+}
+
+test "one flipped byte doesn't hide the rest of 10,000 entries" {
+  var audit = open(1_000_000)
+  commit_range(edit audit, 1, 10_000)
+  flip(file_1, 1060)
+  all = entries(1, 10_000, per_file: 10_000)
+  expect salvaged() == all[..10] + gap(1, 1000, 100) + all[11..]
 }
 
 test "zeros to the end of a file are one gap" {
@@ -91,4 +117,19 @@ test "whichever call of a salvage fails, it doesn't pass for a gap or the end of
   }
 
   expect seen == all
+}
+
+data Stopped { at: Span }
+
+test "a salvage stops when its visitor fails" {
+  _ = fill()
+  flip(file_2, 260)
+  var seen = List<Salvaged>()
+  folder = grants.fake_folder().readable
+  expect journal.salvage(folder, item => {
+    if item is :gap(at) { fail Stopped { at } }
+    seen.push(item)
+  }) fails Stopped { at: Span { file: 2, offset: 200, size: 100 } }
+
+  expect seen == entries(1, 12)
 }
