@@ -37,7 +37,7 @@ test "a salvage of a folder with no journal files gives nothing" {
 
 test "a flipped byte costs just its entry, and a replay still fails there" {
   _ = fill()
-  flip(file_2, each(232..300))
+  flip(file_2, each(200..300))
   before = Fs.files
   expect salvaged() == entries(1, 12) + gap(2, 200, 100) + entries(14, 25)
   expect Fs.files == before
@@ -49,6 +49,27 @@ test "a flipped byte costs just its entry, and a replay still fails there" {
   }
 
   expect replayed == entries(1, 12)
+}
+
+test "gaps that touch in one file are one gap" {
+  _ = fill()
+  for offset in [260, 310, 727] { flip(file_2, offset) }
+  expect salvaged()
+    == entries(1, 12) + gap(2, 200, 200) + entries(15, 17) + gap(2, 700, 100) + entries(19, 25)
+}
+
+test "no gap spans two files" {
+  _ = fill()
+  flip(file_1, 960)
+  flip(file_2, 0)
+  expect salvaged() == entries(1, 9) + gap(1, 900, 100) + gap(2, 0, 100) + entries(12, 25)
+}
+
+test "more damage after a header costs just that entry, but in a header it costs the file's rest" {
+  _ = fill()
+  for offset in [232, 260, 299, 504, each(505, 560)] { flip(file_2, offset) }
+  expect salvaged()
+    == entries(1, 12) + gap(2, 200, 100) + entries(14, 15) + gap(2, 500, 500) + entries(21, 25)
 }
 
 test "one flipped byte doesn't hide the rest of 10,000 entries" {
