@@ -5,8 +5,9 @@ import grants
 import system { FakeDisk }
 import ../internal/encoding { encode }
 import ../internal/layout { is_before }
-import ../journal { Entry, InDoubt, Journal, Position, Seal, Span }
+import ../journal { Entry, InDoubt, Journal, Position, Salvaged, Seal, Span }
 import ./helpers { file_sizes, open, passed_over, removals, sized }
+import ./salvage_helpers { salvaged }
 import ./seal_helpers { check }
 
 with Fs, Disk, FileInfo, FileControl = FakeDisk.new()
@@ -108,6 +109,10 @@ fn History.expect_kept(self) {
   expect Set.of(seen.map(((entry, _)) => entry.actor)).size == seen.size
   expect file_sizes().all(size => size <= cap)
   expect check(@seals) succeeds
+
+  var expected = seen.map(((entry, at)) => Salvaged.entry(entry, at))
+  if passed_over() is some(span) { expected.push(:gap(span)) }
+  expect salvaged() == expected
 }
 
 test "a replay has each committed entry at its position, and no abandoned one" (steps: Steps) {

@@ -4,8 +4,9 @@ import system { FakeDisk }
 import tasks
 import ../internal/encoding { encode }
 import ../internal/writing
-import ../journal { Damaged, Entry, InDoubt, Journal, MissingFile, Position, Span }
+import ../journal { Damaged, Entry, InDoubt, Journal, MissingFile, Position, Salvaged, Span }
 import ./helpers { file_sizes, open, passed_over, removals, replayed, sized }
+import ./salvage_helpers { gap, salvaged }
 
 with Fs, Disk, FileInfo, FileControl = FakeDisk.new()
 
@@ -38,6 +39,7 @@ test "during another's turn, a writer is refused and a reader isn't" {
     expect open(100) fails io.Error { reason: :busy, .. }
     expect replayed() == [a]
     expect passed_over() is none and removals() == []
+    expect salvaged() == [:entry(a, Position { file: 1, offset: 0 })]
   })
 
   expect audit.append(b) == Position { file: 1, offset: 40 }
@@ -217,4 +219,63 @@ test "wherever an entry is taken back, a replay gives the journal as it was befo
   next = sized("next", lost_size + each(-1, 0, 1))
   seen = replayed_while_replacing(edit audit, each(first, lost), [next, b])
   expect seen == [first, lost] or seen == [first, next, b]
+}
+
+// Salvages the journal, and has `later` committed while the first entry is being visited. Any entry
+// that was in doubt is lost then.
+fn salvaged_while_replacing(edit audit: Journal, later: [Entry]) -> List<Salvaged> {
+  var seen = List<Salvaged>()
+  journal.salvage(grants.fake_folder().readable, item => {
+    seen.push(item)
+    if seen.size == 1 {
+      Fs.drop_cache()
+      for replacement in later { _ = audit.append(replacement) }
+    }
+  })
+
+  seen
+}
+
+test "wherever a file's end is replaced, a salvage gives the journal as it was before or after" {
+  end = (1 << each(15..=17)) + each(-1, 0, 1)
+  lost_size = each(50, end / 2, end - 50)
+  (first, lost) = (sized("first", end - lost_size), sized("lost", lost_size))
+  var audit = open(1 << 20)
+  _ = audit.append(first)
+  torn = encode(sized("torn", lost_size + 1))[..lost_size]
+  match each(0..3) {
+    0 => leave_in_doubt(edit audit, lost)
+    1 => Fs.files["00000001.journal"].extend(torn)
+    else => Fs.files["00000001.journal"].grow_by(lost_size, 0)
+  }
+
+  before = salvaged()
+  seen = salvaged_while_replacing(edit audit, [sized("next", lost_size + each(-1, 0, 1)), b])
+  expect seen == before or seen == salvaged()
+}
+
+test "a salvage has the entries that an open writer has committed after damage" {
+  var audit = open(1000)
+  _ = audit.append(a)
+  changed = each(0, 39)
+  Fs.files["00000001.journal"][changed] ^= 1
+  at = audit.append(b)
+  expect salvaged() == gap(1, 0, 40) + [:entry(b, at)]
+}
+
+test "a salvage beside writers finds the damage that's there, and skips no entry" {
+  Fs.write_file("00000001.journal", encode(a) + encode(b))
+  Fs.files["00000001.journal"][19] ^= 1
+  Fs.write_file("00000002.journal", [])
+  (_, seen) = simulate(
+    only: [],
+    () => tasks.all(
+      () => tasks.map([a, b], entry => for _ in 0..2 { append_when_free(entry) }),
+      () => List.filled_by(3, _ => salvaged()),
+    ),
+  )
+
+  all = salvaged()
+  expect all.size == 6 and all.filter(item => item is :gap(_)) == gap(1, 0, 40)
+  expect seen.all(part => part.size >= 2 and part == all.first_items(part.size))
 }
