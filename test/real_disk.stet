@@ -1,5 +1,6 @@
 // Runs the journal on the real disk: with many small entries, with two that each fill 64 MiB, with
 // several writers at once, and with a repair that removes 64 MiB. Each of those is also sealed.
+// It then salvages files of about 64 MiB, in which half of the entries are damaged.
 import grants
 import io
 import journal { BrokenSeal, CapOverFolderLimit, Entry, Journal, Seal, Span }
@@ -89,6 +90,33 @@ fn remove_zeros(folder: Path, cap: Size) {
   panic("a seal that ends past its file passed")
 }
 
+// Fills a file with `pairs` pairs of entries, the first of which has a changed header, and ends it
+// with zeros.
+fn salvage_half(folder: Path, pairs: Size, size: Size) {
+  var audit = Journal.open(grants.writable(folder), 2 * size)
+  for number in 0..2 { _ = audit.append(numbered(number, size - 40)) }
+  file: Path = "{folder}/00000001.journal"
+  var pair = io.read(file)
+  pair[27] ^= 1
+  io.save(file, pair.repeat(pairs) + List.filled(1 << 20, u8(0)))
+
+  var seen = 0
+  journal.salvage(grants.readable(folder), item => {
+    is_right = match item {
+      :entry(entry, at) =>
+        seen % 2 == 1 and at.offset == seen * size and entry == numbered(1, size - 40)
+      :gap(span) => seen % 2 == 0
+        and span.offset == seen * size
+        and span.size == (if seen < 2 * pairs { size } else { 1 << 20 })
+    }
+
+    if not is_right { panic("the salvage went wrong at item {seen}") }
+    seen += 1
+  })
+
+  if seen != 2 * pairs + 1 { panic("the salvage gave {seen} items") }
+}
+
 fn is_refused(folder: Path, limit: Size, cap: Size) -> Bool {
   _ = Journal.open(
     grants.writable(folder).with_max_file_size(limit),
@@ -106,6 +134,8 @@ fn main() {
     fill_and_replay("{temp}/large", cap: 64 << 20, count: 2, size: 64 << 20)
     write_at_once("{temp}/shared", writers: 4, each_writes: 50)
     remove_zeros("{temp}/zeros", cap: 64 << 20)
+    salvage_half("{temp}/small_gaps", pairs: 300_000, size: 100)
+    salvage_half("{temp}/large_gap", pairs: 1, size: 32 << 20)
     if not is_refused("{temp}/limit", limit: 99, cap: 100) { panic("a low limit was missed") }
     if is_refused("{temp}/limit", limit: 1 << 56, cap: 1 << 56) { panic("a vast cap was refused") }
   })
