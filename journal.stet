@@ -320,6 +320,8 @@ pub fn replay<E>(
 // find. What a replay passes over is a gap too, and so is an empty file before the newest.
 pub fn salvage<E>(folder: grants.Readable, from_file: FileNumber = 1, visit: fn(Salvaged) fails E)
     fails E | MissingFile | io.Error uses files.read {
+  claim if succeeds { salvaging.salvage(from_file: from_file) returned _ } except [visit]
+
   salvaging.salvage(folder, from_file, visit)
 }
 

@@ -1,7 +1,10 @@
 // Laws that take more than one call to state. The package's users can't import this file.
-import ./internal/encoding { Entry, changed_byte_is_noticed, decode_first, encode, encoded_size }
+import ./internal/encoding {
+  Entry, changed_byte_is_noticed, decode_first, encode, encoded_size, header_size,
+}
 import ./internal/layout { FileNumber, Span, file_name, file_number }
 import ./internal/records { record_name, recorded_span }
+import ./internal/stepping { next_entry }
 
 // Decoding an encoded entry gives back the same entry, whatever bytes come after it.
 pub fn decodes_to_same_entry(entry: Entry, later: [u8]) -> Bool {
@@ -30,6 +33,18 @@ pub fn decodes_after_change(entry: Entry, later: [u8], at: Size, byte: u8) -> Bo
 
   bytes[at] = byte
   decode_first(bytes) is not none
+}
+
+// A changed byte that's after its entry's header doesn't cost a salvage the next entry.
+pub fn finds_next_after_change(entry: Entry, next: Entry, later: [u8], at: Size, byte: u8) -> Bool {
+  require header_size <= at < encoded_size(entry), byte != encode(entry)[at]
+
+  claim result
+
+  var bytes = encode(entry) + encode(next) + later
+  proof changed_byte_is_noticed(entry, bytes, at, byte)
+  bytes[at] = byte
+  next_entry(bytes) == (encoded_size(entry), next)
 }
 
 // A reader knows each file by its name, and so no two files share one.

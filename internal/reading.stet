@@ -220,7 +220,7 @@ pub fn read_from(folder: grants.Readable, at: Position, size: Size) -> List<u8> 
 }
 
 // Whether every read of this file has agreed with `contents`, as it does if nothing changes it.
-spec fn holds(file: FileNumber, contents: [u8]) -> Bool {
+pub spec fn holds(file: FileNumber, contents: [u8]) -> Bool {
   every grants.Readable.read_bytes_at(_, name, at, size) returned bytes {
     name != layout.file_name(file)
       or bytes == contents[min(at, contents.size)..min(at + size, contents.size)]

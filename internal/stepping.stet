@@ -8,8 +8,35 @@ import ./encoding { Entry, checksum_size, decode_first, decode_header, header_si
 
 // Returns how many bytes of damaged entries `bytes` starts with, and the whole entry after them.
 pub fn next_entry(bytes: [u8]) -> (Size, Entry)? {
+  claim terminates
+
+  // The entry is really there, and nothing is skipped if `bytes` starts with one.
+  claim if result is some((skipped, entry)) {
+    skipped <= bytes.size and decode_first(bytes[skipped..]) == entry
+  }
+
+  claim if decode_first(bytes) is some(entry) { result == (0, entry) }
+
+  // Damage that spares an entry's header doesn't cost the entry after it, or reveal one inside it.
+  claim if decode_first(bytes) is none and decode_header(bytes) is some(header) {
+    size = header.entry_size()
+    (if result is some((skipped, _)) { skipped >= size })
+      and if size <= bytes.size and decode_first(bytes[size..]) is some(next) {
+        result == (size, next)
+      }
+  }
+
   var skipped: Size = 0
   loop {
+    invariant skipped <= bytes.size
+    invariant skipped == 0 or decode_first(bytes) is none
+    invariant if skipped > 0 and decode_header(bytes) is some(header) {
+      size = header.entry_size()
+      skipped == size or (skipped > size and decode_first(bytes[size..]) is none)
+    }
+
+    decreases bytes.size - skipped
+
     if decode_first(bytes[skipped..]) is some(entry) { return (skipped, entry) }
     skipped += try damaged_size(bytes[skipped..])
   }
@@ -23,6 +50,8 @@ fn damaged_size(bytes: [u8]) -> Size? {
 
 // Returns the size of the entry that `bytes` would start with, but for one byte of its header.
 fn size_before_change(bytes: [u8]) -> Size? {
+  claim if result is some(size) { header_size < size <= bytes.size }
+
   if bytes.size < header_size { return none }
   change = try change_by_mismatch.get(mismatch(bytes))
   var mended = copy bytes[..header_size]
