@@ -28,8 +28,6 @@ pub fn next_entry(bytes: [u8]) -> (Size, Entry)? {
 
   var skipped: Size = 0
   loop {
-    invariant skipped <= bytes.size
-    invariant skipped == 0 or decode_first(bytes) is none
     invariant if skipped > 0 and decode_header(bytes) is some(header) {
       size = header.entry_size()
       skipped == size or (skipped > size and decode_first(bytes[size..]) is none)
