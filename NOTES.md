@@ -1,8 +1,5 @@
 # Notes
 
-## Open question
-- Should a salvage search on for entries after a header that it can't recover, as when a whole sector is lost? It doesn't, so that gap runs to the file's end. An entry's text can quote another entry byte for byte, and a search would hand that over as if it had been committed, against rule 7.
-
 ## Rules that must always hold
 1. What I append is what I read back, in the same order, and two different entries never look alike on disk.
 2. An entry is whole in one file. It's never split across two.
@@ -17,6 +14,7 @@
 11. No crash, power cut, disk error or other writer breaks a seal that I've been given.
 12. A salvage gives every entry that a replay would, in the same order and at the same position.
 13. If a salvage succeeds and the files don't change meanwhile, each byte of the files that it covers is in exactly one of its entries or gaps.
+14. A salvage never searches for the next entry, since a text can quote one. After a header that it can't recover, as when a whole sector is lost, the gap runs to the file's end.
 
 Damage that looks just like a crash is taken for one, which is the one exception to rules 6 and 7. The entries that it covers are removed, and rule 8 leaves a record of that. A seal that covered them is broken by that damage.
 
