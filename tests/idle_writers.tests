@@ -1,8 +1,10 @@
 // A writer stays open while others go on, and older files are moved away or copied back.
 
 import system { FakeDisk }
-import ../journal { Entry, MissingFile, Position }
-import ./helpers { file_sizes, open, replayed }
+import ../internal/encoding { encode }
+import ../internal/layout { file_name, file_number }
+import ../journal { Entry, FileNumber, Journal, MissingFile, Position }
+import ./helpers { file_sizes, open, replayed, sized }
 import ./seal_helpers { cap, check, commit_range, file_1, file_2, numbered, seal_c }
 
 with Fs, Disk, FileInfo, FileControl = FakeDisk.new()
@@ -42,4 +44,84 @@ test "nor does it add to an older file that has room, which would break a seal" 
 
   Fs.write_file(file_2, moved)
   expect check([seal_c]) succeeds
+}
+
+const small_cap = 100
+
+type Writer = one | other | third
+type OlderFile = Int where 1 <= it <= 4
+
+table Length | size: Size {
+  short      | 40
+  long       | 60
+  full       | 100
+}
+
+type Step =
+  | commit(Writer, Length)
+  | failed_commit(Writer, Length)
+  | commit_by_older_version(Length)
+  | reopen(Writer)
+  | move_away(OlderFile)
+  | copy_back(OlderFile, Length)
+  | start_next_by_hand
+  | remove_lock
+
+type Steps = List<Step> where it.size <= 24
+
+// The folder is judged by nothing but the journal files that it has.
+fn journal_files() -> Map<Text, List<u8>> {
+  Fs.files.filter((name, _) => file_number(name) is not none)
+}
+
+fn newest() -> FileNumber {
+  Fs.files.filter_map((name, _) => file_number(name)).max() else 1
+}
+
+fn place_for(length: Length) -> Position {
+  end = Fs.files.get(file_name(newest()))?.size else 0
+  if end + length.size <= small_cap {
+    Position { file: newest(), offset: end }
+  } else {
+    Position { file: newest() + 1, offset: 0 }
+  }
+}
+
+fn expect_commit_at_end(edit audit: Journal, length: Length) {
+  (entry, at) = (sized("a", length.size), place_for(length))
+  var expected = journal_files()
+  expected.get_or_insert(file_name(at.file), []).extend(encode(entry))
+  expect audit.append(entry) == at
+  expect journal_files() == expected
+}
+
+test "a commit goes after every entry in the folder, and changes no other file" (steps: Steps) {
+  var writers = List.filled_by(3, _ => open(small_cap)), archive = Map<Text, List<u8>>()
+  for step in steps {
+    match step {
+      :commit(writer, length) => expect_commit_at_end(edit writers[Int(writer)], length)
+      :failed_commit(writer, length) => {
+        Fs.failing_syncs = 1
+        expect writers[Int(writer)].append(sized("a", length.size)) fails _
+      }
+      :commit_by_older_version(length) => {
+        name = file_name(place_for(length).file)
+        Fs.write_file(name, (Fs.files.get(name) else []) + encode(sized("a", length.size)))
+        Fs.write_file("journal.lock", [])
+      }
+      :reopen(writer) => writers[Int(writer)] = open(small_cap)
+      :move_away(file) => if file < newest() and Fs.files.has(file_name(file)) {
+        archive[file_name(file)] = move_away(file_name(file))
+      }
+      :copy_back(file, length) => if archive.get(file_name(file)) is some(bytes) {
+        Fs.write_file(file_name(file), bytes.first_items(length.size))
+      }
+      :start_next_by_hand => if Fs.files.get(file_name(newest())) is some([_, ..]) {
+        Fs.write_file(file_name(newest() + 1), [])
+      }
+      :remove_lock => _ = Fs.files.swap_remove("journal.lock")
+    }
+  }
+
+  for edit audit in writers { expect_commit_at_end(edit audit, :short) }
 }
