@@ -1,5 +1,8 @@
 # Notes
 
+## Open question
+- Does rule 15 have to cover a file that's put in the folder by hand, with a number that's two or more past the newest? A writer that's already open doesn't see it until another has committed there, since it would have to list the folder in every commit. The same goes for a later file if the next one is missing, and an old copy of journal.lock has been put back.
+
 ## Rules that must always hold
 1. What I append is what I read back, in the same order, and two different entries never look alike on disk.
 2. An entry is whole in one file. It's never split across two.
@@ -15,6 +18,7 @@
 12. A salvage gives every entry that a replay would, in the same order and at the same position.
 13. If a salvage succeeds and the files don't change meanwhile, each byte of the files that it covers is in exactly one of its entries or gaps.
 14. A salvage never searches for the next entry, since a text can quote one. After a header that it can't recover, as when a whole sector is lost, the gap runs to the file's end.
+15. A commit goes after every entry that's in the folder, and changes no journal file but the newest, whichever older files are missing or have been copied back.
 
 Damage that looks just like a crash is taken for one, which is the one exception to rules 6 and 7. The entries that it covers are removed, and rule 8 leaves a record of that. A seal that covered them is broken by that damage.
 
@@ -32,9 +36,10 @@ Damage that looks just like a crash is taken for one, which is the one exception
 - A salvage only hands over a gap once it has found where that ends, so a disk error can come in its place.
 - A writer refuses to open a journal whose newest file is damaged, and leaves that file as it is. One that's already open only rereads the file for a repair, and then refuses too. To go on, create an empty file with the next number. Opens and commits don't read older files.
 - A rollover whose write fails may leave the new file empty, and the next entry goes there.
-- After an interrupted commit, the next writer replaces the newest file with a copy, and needs room for that. Until then journal.lock may hold one byte, and it's otherwise empty. A power cut during the copy can leave it as a hidden file, which the journal ignores and may never remove.
+- After an interrupted commit, the next writer replaces the newest file with a copy, and needs room for that. Until then journal.lock may hold one byte. A power cut during the copy can leave it as a hidden file, which the journal ignores and may never remove.
+- A commit leaves the number of its file in journal.lock, as 8 bytes, so that the next needn't list the folder. It only lists it if that note is gone or out of date, as after a repair, or a commit that failed before its write.
 - The cap can be raised between runs. It can only be lowered as far as the largest file in the folder. A writer that's still open with a lower cap fails with the reason `:too_large` when it has to read a file that's over that cap.
-- A program that was built with a version of the package from before records ignores them, and makes none when it repairs.
+- A program that was built with a version of the package from before records ignores them, and makes none when it repairs. One from before the note in journal.lock takes that for an interrupted commit, and makes a repair that removes nothing.
 - The newest file has to stay in the folder. If all are removed, a journal that's opened afterward starts again at 1.
 - A folder with no journal files replays and salvages as no entries, and files with other names are ignored.
 - Sealing finds the journal's end as a commit does. So damage in the newest file that would stop that writer's commit stops its sealing too, even if the earlier seal covers that part.

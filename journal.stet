@@ -132,32 +132,40 @@ pub fn Journal.reserve(self, entry: Entry) -> Reservation fails TooLarge uses no
 // safely on disk. Any failure but `InDoubt` abandons the append, and leaves none of it on disk.
 pub fn Journal.commit(edit self, take reservation: Reservation) -> Position
     fails TooLarge | InDoubt | OutOfFileNumbers | Damaged | MissingFile | io.Error uses files {
-  // There's at most one write, which has the whole entry and ends within the cap.
-  claim grants.File.write_at.calls.size <= 1
-  claim before grants.File.write_at(_, offset, data) {
-    data == old reservation.bytes and offset + data.size <= old @cap
+  // Apart from the lock file's note, there's at most one write, which has the whole entry and ends
+  // within the cap.
+  claim before grants.File.write_at(file, offset, data) {
+    if writing.is_lock(file) {
+      offset + data.size <= writing.note_size
+    } else {
+      grants.File.write_at never called
+        and data == old reservation.bytes
+        and offset + data.size <= old @cap
+    }
   }
 
   // It goes at the end that was found in this turn, or if it doesn't fit, starts the next file.
   claim before grants.File.write_at(file, offset, data) {
-    last writing.Turn.catch_up returned end
-      and if end.offset + data.size <= old @cap {
-        is_numbered(file, end.file) and offset == end.offset
-      } else {
-        is_numbered(file, end.file + 1) and offset == 0
-      }
+    writing.is_lock(file)
+      or (last writing.Turn.catch_up returned end
+        and if end.offset + data.size <= old @cap {
+          is_numbered(file, end.file) and offset == end.offset
+        } else {
+          is_numbered(file, end.file + 1) and offset == 0
+        })
   }
 
   // Success means that the write was made at the position that's returned, and then synced.
   claim if succeeds {
-    last grants.File.write_at(file, offset, _) returned _
-      and is_numbered(file, result.file)
-      and offset == result.offset
+    any grants.File.write_at(file, offset, _) returned _ {
+      is_numbered(file, result.file) and offset == result.offset
+    }
   }
 
   claim if succeeds {
-    after grants.File.write_at(_, _, _) returned _ {
-      any grants.File.sync(file) returned _ { is_numbered(file, result.file) }
+    after grants.File.write_at(written, _, _) returned _ {
+      writing.is_lock(written)
+        or any grants.File.sync(file) returned _ { is_numbered(file, result.file) }
     }
   }
 
@@ -195,7 +203,7 @@ pub fn Journal.commit(edit self, take reservation: Reservation) -> Position
   claim before writing.Turn.write_entry(_, _, _) { writing.has_lock() and writing.is_settled() }
   claim never uses files except [writing.in_turn, writing.Turn.catch_up, writing.Turn.write_entry]
 
-  // No helper adds to a file except by that one write, or removes or renames one.
+  // No helper adds to a file except by those writes, or removes or renames one.
   claim never uses files except [
     files.read,
     grants.Writable.with_open,
@@ -231,7 +239,7 @@ pub fn Reservation.abandon(take self) uses nothing { Reservation { .. } = take s
 pub fn Journal.append(edit self, entry: Entry) -> Position
     fails TooLarge | InDoubt | OutOfFileNumbers | Damaged | MissingFile | io.Error uses files {
   spec bytes = encoding.encoding(entry)
-  claim before grants.File.write_at(_, _, data) { data == bytes }
+  claim before grants.File.write_at(file, _, data) { writing.is_lock(file) or data == bytes }
   claim if bytes.size > old @cap {
     (fails TooLarge(refusal) and refusal.size == bytes.size) and Journal.commit never called
   }

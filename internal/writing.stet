@@ -41,6 +41,7 @@ pub fn check_file_sizes(folder: grants.Readable, cap: Size) {
 }
 
 const lock_name = "journal.lock"
+pub const note_size = 8
 
 // A handle only tells its file's name through an error.
 spec fn name_of(file: grants.File) -> Text { file.error(:other).path }
@@ -74,9 +75,13 @@ spec fn has_record(removed: Span) -> Bool {
 
 // One writer's sole use of the folder.
 //
-// The lock file is empty, except that it's marked with one byte while the newest file may have
-// changes that aren't on the disk. A turn that finds the mark follows one that was interrupted.
-// The mark needn't be synced, since whatever can be read after a power cut is on the disk.
+// The lock file is marked with one byte while the newest file may have changes that aren't on the
+// disk. A turn that finds the mark follows one that was interrupted. The mark needn't be synced,
+// since whatever can be read after a power cut is on the disk.
+//
+// Otherwise it's empty, or holds a note of which file the last commit wrote to, so that the next
+// needn't list the folder. The mark takes the note's place, so no writer can move on and leave an
+// old note, even one that knows nothing of notes. A power cut can, but it ends every writer too.
 pub type Turn { folder: read grants.Writable, lock: read grants.File }
 
 // Calls `work` while no other writer can, or fails with `:busy` if one is at work. The lock is only
@@ -100,7 +105,9 @@ pub spec fn has_lock() -> Bool {
 
 // Whether the mark has been set, and not cleared since.
 spec fn has_mark() -> Bool {
-  Turn.mark returned _ and after Turn.unmark(_) returned _ { Turn.mark returned _ }
+  Turn.mark returned _
+    and (after Turn.unmark(_) returned _ { Turn.mark returned _ })
+    and Turn.leave_note never called
 }
 
 // Whether there's no interrupted turn to repair after, or that has been done.
@@ -114,15 +121,16 @@ fn Turn.is_marked(self) -> Bool {
   claim if succeeds {
     last grants.File.size(file) returned size
       and name_of(file) == name_of(@lock)
-      and result == (size > 0)
+      and result == (size > 0 and size != note_size)
   }
 
-  @lock.size() > 0
+  size = @lock.size()
+  size > 0 and size != note_size
 }
 
 fn Turn.mark(self) {
   claim if succeeds {
-    last grants.File.resize(file, size) returned _ and name_of(file) == name_of(@lock) and size > 0
+    last grants.File.resize(file, size) returned _ and name_of(file) == name_of(@lock) and size == 1
   }
 
   @lock.resize(1)
@@ -131,6 +139,17 @@ fn Turn.mark(self) {
 // A failure here isn't the append's, and a mark that stays only costs a needless repair.
 fn Turn.unmark(self) {
   as_cleanup(() => @lock.resize(0)) catch _ {}
+}
+
+// Puts a note in the mark's place. If there's no room for one, the next commit lists the folder.
+fn Turn.leave_note(self, newest: FileNumber) {
+  @lock.write_at(0, u64(newest).be_bytes()) catch _ { @unmark() }
+}
+
+fn Turn.read_note(self) -> FileNumber? {
+  var note = [u8(0); note_size]
+  if @lock.read_at(0, edit note) < note_size { return none }
+  FileNumber.of(note.load_be64(0))
 }
 
 // A lower limit would otherwise go unnoticed until a file reached it, and then stop every append.
@@ -148,34 +167,43 @@ pub fn Turn.catch_up(self, known: Position) -> Position {
   claim if succeeds { (result.file, result.offset) >= (known.file, known.offset) }
   claim never uses files except [files.read, Turn.recover]
 
-  // The order matters, since files are archived oldest first, and without a turn. If the known file
-  // is still there after the next one wasn't, then the next one can't have been archived.
-  has_rolled_over =
-    known.file.checked_add(1) is some(next) and @folder.readable.exists(layout.file_name(next))
-  stat = @folder.readable.stat(layout.file_name(known.file))
-
-  if stat is some(newest) and not has_rolled_over and not @is_marked() {
-    if newest.size == known.offset { return known }
-    if newest.size > known.offset {
-      // If the file has been replaced, `known` may be in the middle of an entry. So only a scan of
-      // the whole file can say that something is damage or leftovers.
-      scanned = reading.scan(@folder.readable, known, (_, _) => {}) catch Damaged(_) {
-        return @recover(known)
-      }
-
-      if not scanned.has_leftovers() { return scanned.end }
-    }
-  }
-
-  @recover(known)
+  newest = @noted_newest(known) else reading.newest_file(@folder.readable)
+  @clean_end(newest, known) else @recover(known)
 }
 
-// Like `catch_up`, but it lists the folder, so it finds the files that follow a missing one too.
+// Like `catch_up`, but it always lists the folder.
 pub fn Turn.find_end(self, known: Position) -> Position {
   claim never uses files except [files.read, Turn.recover]
 
-  is_in_newest = reading.newest_file(@folder.readable) == known.file
-  if is_in_newest { @catch_up(known) } else { @recover(known) }
+  @clean_end(reading.newest_file(@folder.readable), known) else @recover(known)
+}
+
+// Returns the file that the note names, unless there's a sign of a later one. That may have been
+// started by hand, or by a commit that was interrupted before its mark.
+fn Turn.noted_newest(self, known: Position) -> FileNumber? {
+  file = try @read_note()
+  if file < known.file { return none }
+  if file.checked_add(1) is some(next) and @folder.readable.exists(layout.file_name(next)) {
+    return none
+  }
+
+  file
+}
+
+// Returns where the newest file ends, if there's no mark and only whole entries follow `seen`.
+// Otherwise it takes a scan of the whole file to say what's wrong. If the file has been replaced,
+// `seen` may just be in the middle of an entry.
+fn Turn.clean_end(self, newest: FileNumber?, seen: Position) -> Position? {
+  file = try newest
+  if file < seen.file or @is_marked() { return none }
+
+  start = if file == seen.file { seen } else { Position { file, offset: 0 } }
+  stat = try @folder.readable.stat(layout.file_name(file))
+  if stat.size < start.offset { return none }
+  if stat.size == start.offset { return start }
+
+  scanned = reading.scan(@folder.readable, start, (_, _) => {}) catch Damaged(_) { return none }
+  if scanned.has_leftovers() { none } else { scanned.end }
 }
 
 // Settles any append that was interrupted, and returns where the journal's last entry ends. Older
@@ -287,9 +315,9 @@ fn Turn.cut(self, end: Position) {
 // Writes an entry's bytes and makes them durable, or else takes back whatever it wrote.
 pub fn Turn.write_entry(self, at: Position, bytes: [u8]) {
   // The mark is there before the write, and stays if the write can't be taken back.
-  claim before grants.File.write_at(_, _, _) { has_mark() }
+  claim before grants.File.write_at(file, _, _) { name_of(file) == name_of(@lock) or has_mark() }
   claim if Turn.cut failed _ {
-    fails InDoubt(_) and Turn.unmark never called
+    fails InDoubt(_) and Turn.unmark never called and Turn.leave_note never called
   } else {
     never fails InDoubt(_)
   }
@@ -315,13 +343,15 @@ pub fn Turn.write_entry(self, at: Position, bytes: [u8]) {
     // This opens the file again, because a handle whose sync has failed refuses every change.
     if has_begun {
       as_cleanup(() => @cut(at)) catch _ { fail InDoubt { cause } }
+      @leave_note(at.file)
+    } else {
+      @unmark()
     }
 
-    @unmark()
     fail cause
   }
 
-  @unmark()
+  @leave_note(at.file)
 }
 
 // Like `with_open`, but a failure to close the file doesn't undo the success of `work`. Whatever

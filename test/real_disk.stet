@@ -27,7 +27,8 @@ fn fill_and_replay(folder: Path, cap: Size, count: Size, size: Size) {
   })
 
   sizes = io.list(folder).map(file => file.stat.size)
-  if seen != count or sizes.sum() != count * size { panic("{seen} entries in {sizes.sum()} bytes") }
+  stored = sizes.sum() - 8  // The lock file has a note of the newest file.
+  if seen != count or stored != count * size { panic("{seen} entries in {stored} bytes") }
   if sizes.any(file_size => file_size > cap) { panic("a file is over the cap") }
 
   seal = Seal.parse(audit.seal().text())

@@ -33,8 +33,9 @@ test "each entry reaches the file that its position names, however large the num
   var audit = open(100)
   expect audit.append(b) == Position { file, offset: 40 }
   expect audit.append(b) == Position { file: file + 1, offset: 0 }
+  note: List<u8> = copy u64(file + 1).be_bytes()[..]
   expect Fs.files
-    == Map.of_pairs([(name, encode(a) + encode(b)), (next_name, encode(b)), ("journal.lock", [])])
+    == Map.of_pairs([(name, encode(a) + encode(b)), (next_name, encode(b)), ("journal.lock", note)])
   expect replayed(from_file: file) == [a, b, b]
 }
 

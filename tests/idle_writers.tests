@@ -5,7 +5,7 @@ import ../internal/encoding { encode }
 import ../internal/layout { file_name, file_number }
 import ../journal { Entry, FileNumber, Journal, MissingFile, Position }
 import ./helpers { file_sizes, open, replayed, sized }
-import ./seal_helpers { cap, check, commit_range, file_1, file_2, numbered, seal_c }
+import ./seal_helpers { cap, check, commit_range, file_1, file_2, fill, numbered, seal_c }
 
 with Fs, Disk, FileInfo, FileControl = FakeDisk.new()
 
@@ -44,6 +44,38 @@ test "nor does it add to an older file that has room, which would break a seal" 
 
   Fs.write_file(file_2, moved)
   expect check([seal_c]) succeeds
+}
+
+fn listing_count() -> Int { Fs.list.calls.size + Fs.list_with_stat.calls.size }
+
+test "only the first commit lists the folder, whoever rolls over or fails to write" {
+  for file in 1..=50 { Fs.write_file(file_name(file), encode(numbered(file))) }
+  var writers = List.filled_by(2, _ => open(200))
+  before = listing_count()
+  turns = each(1, 2)
+  for number in 0..10 {
+    Disk.write_at.answer_next(:failed(:other))
+    expect writers[number % turns].append(numbered(number)) fails _
+    _ = writers[number % turns].append(numbered(number))
+  }
+
+  expect listing_count() == before + 1
+  expect replayed().size == 60
+}
+
+test "a commit that leaves no room for its note succeeds, and leaves nothing to repair" {
+  var audit = open(cap)
+  Fs.free_bytes = 100 + each(0..8)
+  expect audit.append(numbered(1)) == Position { file: 1, offset: 0 }
+  expect Fs.files["journal.lock"] == []
+}
+
+test "a note that a power cut has left old or garbled doesn't mislead a writer" {
+  _ = fill()
+  _ = move_away(file_2)
+  Fs.write_file("journal.lock", u64(each(0, 1, 2, 4, (1 << 63) - 1)).be_bytes())
+  var audit = open(cap)
+  expect audit.append(numbered(26)) == Position { file: 3, offset: 500 }
 }
 
 const small_cap = 100
