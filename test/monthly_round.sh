@@ -80,3 +80,43 @@ start "the live folder is lost"
 rm -r audit
 commit 35 bob
 expect_refusal '0000000[12].journal'
+
+# Whichever name is in both folders, and whatever either one has under it. Files 3 and 4 are live,
+# and the round wouldn't archive file 4.
+for file in 1 2 3 4; do
+  for live in same empty longer link broken_link; do
+    for archived in whole broken_link; do
+      start "file $file, $live in the live folder and $archived in the archive"
+      commit 10 ann
+      name=0000000$file.journal
+      if [ $file -le 2 ]; then cp archive/$name audit; else cp audit/$name archive; fi
+      case $live in
+        empty) : > audit/$name ;;
+        longer) printf AUD1 >> audit/$name ;;
+        link) mv audit/$name audit/kept && ln -s kept audit/$name ;;
+        broken_link) ln -sf nowhere audit/$name ;;
+      esac
+
+      if [ $archived = broken_link ]; then ln -sf nowhere archive/$name; fi
+      expect_refusal $name
+    done
+  done
+done
+
+start "other names are in both folders"
+touch archive/journal.lock archive/notes.journal audit/notes.journal
+expect_round
+
+# The round waits to read its seals from a pipe, and the file is copied back meanwhile.
+start "a file is copied back during the round"
+before=$(cksum archive/*)
+mv seals/seals.txt seals/held
+mkfifo seals/seals.txt
+timeout 60 sh -c 'exec > seals/seals.txt
+  head -c 300000 archive/00000001.journal > audit/00000001.journal
+  mv seals/held seals/seals.txt
+  cat seals/seals.txt' &
+if round; then fail "the round succeeded"; fi
+wait
+grep -q 00000001.journal "$work/output" || fail "the round didn't name file 1"
+[ "$(cksum archive/*)" = "$before" ] || fail "the round changed the archive"
