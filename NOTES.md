@@ -19,6 +19,7 @@
 13. If a salvage succeeds and the files don't change meanwhile, each byte of the files that it covers is in exactly one of its entries or gaps.
 14. A salvage never searches for the next entry, since a text can quote one. After a header that it can't recover, as when a whole sector is lost, the gap runs to the file's end.
 15. A commit goes after every entry that's in the folder, and changes no journal file but the newest, whichever older files are missing or have been copied back.
+16. The monthly round in README.md never replaces an archived file.
 
 Damage that looks just like a crash is taken for one, which is the one exception to rules 6 and 7. The entries that it covers are removed, and rule 8 leaves a record of that. A seal that covered them is broken by that damage.
 
