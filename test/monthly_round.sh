@@ -70,6 +70,15 @@ tail -n 1 seals/seals.txt | grep -q '^seal1 35 4 500000 ' || fail "the seal is w
 [ "$(sizes archive/*)" = "1000000 1000000 1000000 " ] || fail "file 3 wasn't archived"
 [ "$(echo audit/*.journal)" = audit/00000004.journal ] || fail "the live files are wrong"
 
+start "a file is a link"
+commit 10 ann
+mkdir audit/2026
+mv audit/00000003.journal audit/2026
+ln -s 2026/00000003.journal audit
+expect_round
+cmp archive/00000003.journal audit/2026/00000003.journal || fail "file 3 wasn't archived"
+[ "$(echo audit/*.journal)" = audit/00000004.journal ] || fail "the live files are wrong"
+
 start "part of a file is copied back"
 head -c 300000 archive/00000001.journal > audit/00000001.journal
 expect_refusal 00000001.journal
