@@ -4,32 +4,40 @@ import file_details
 import grants
 import io
 import system { FakeDisk }
-import ../internal/encoding { encode }
-import ../journal { BrokenSeal, Entry, FileOverCap, Journal, Position }
-import ./helpers { open, replayed }
-import ./seal_helpers { cap, commit_range, file_1, file_2, file_3, fill, numbered, seal_b, seal_c }
+import ../internal/layout { file_name }
+import ../journal { BrokenSeal, Entry, FileOverCap, Journal, Position, Seal }
+import ./helpers { open, replayed, sized }
+import ./seal_helpers { cap, commit_range, file_1, file_2, fill, numbered, seal_b, seal_c }
 
 with Fs, Disk, FileInfo, FileControl = FakeDisk.new()
 
-fn move_and_link(name: Path, target: Path) {
-  Fs.write_file("{target}", io.read(name))
-  io.remove(name)
-  file_details.make_symlink(target, name)
+// Moves the file, unless it's missing or is a link already.
+fn link_to(name: Str, target: Str) {
+  if Fs.files.swap_remove(name) is some(bytes) {
+    Fs.write_file(target, bytes)
+    file_details.make_symlink_below(io.Folder.open_to_edit("."), name, target)
+  }
+}
+
+fn cut_to(name: Str, size: Size) {
+  folder = grants.fake_folder()
+  if not folder.readable.exists(name) { return }
+  folder.with_open(name, file => file.resize(min(size, file.size())))
 }
 
 test "a seal whose file is a link is sound, until the file that it leads to is cut" {
   audit = fill()
-  move_and_link("00000002.journal", "2026/00000002.journal")
+  link_to(file_2, "2026/{file_2}")
   expect audit.seal(seal_b) == seal_c
 
-  Fs.files["2026/00000002.journal"].truncate(400)
+  cut_to(file_2, 400)
   expect audit.seal(seal_b) fails BrokenSeal { seal: seal_b }
 }
 
 test "an open refuses a linked file that's over the cap" {
   var audit = open(cap)
   commit_range(edit audit, 1, 11)
-  move_and_link("00000001.journal", "2026/00000001.journal")
+  link_to(file_1, "2026/{file_1}")
   expect Journal.open(grants.fake_folder().with_max_file_size(1000), 500) fails FileOverCap {
     file: 1,
     size: 1000,
@@ -42,8 +50,56 @@ test "a commit doesn't take the length of a link for that of the newest file" {
   first = Entry { ..numbered(1), change: "xx" }
   _ = idle.append(first)
   commit_range(edit other, 2, 4)
-  move_and_link("00000001.journal", "kept-on-the-second-shelf/00000001.journal")
+  link_to(file_1, "kept-on-the-second-shelf/{file_1}")
 
   expect idle.append(numbered(5)) == Position { file: 1, offset: 341 }
   expect replayed() == [first, numbered(2), numbered(3), numbered(4), numbered(5)]
+}
+
+// Each entry takes 40 bytes, so a file holds three.
+const small_cap = 120
+
+type Writer = one | other
+type File = Int where 1 <= it <= 3
+type Entries = Int where 0 <= it <= 3
+
+// Each of these leaves whole entries, since a linked file can't be repaired.
+type Step =
+  | commit(Writer)
+  | seal(Writer, from_blank: Bool)
+  | open_with_room_for(Entries)
+  | cut(File, Entries)
+  | link(File, as_long_as: Entries)
+
+type Steps = List<Step> where it.size <= 24
+
+// Returns what each call answered, and then each entry of the journal.
+fn answers(steps: Steps, makes_links: Bool) -> List<Text> {
+  var writers = List.filled_by(2, _ => open(small_cap)), said = List<Text>()
+  var earlier = Seal.blank(1)
+  _ = writers[0].append(sized("a", 40))
+  for step in steps {
+    match step {
+      :commit(writer) => said.push("{writers[Int(writer)].append(sized("a", 40))}")
+      :seal(writer, from_blank) => {
+        earlier = writers[Int(writer)].seal(if from_blank { Seal.blank(1) } else { earlier })
+        said.push("{earlier}")
+      }
+      :open_with_room_for(entries) => _ = Journal.open(grants.fake_folder(), entries * 40)
+      :cut(file, entries) => cut_to(file_name(file), entries * 40)
+      :link(file, entries) => if makes_links {
+        link_to(file_name(file), "{file}".repeat(max(1, entries * 40)))
+      }
+    } catch e {
+      said.push("{e}")
+    }
+  }
+
+  journal.salvage(grants.fake_folder().readable, item => said.push("{item}"))
+  said
+}
+
+test "every call answers the same, whichever files are links" (steps: Steps) {
+  plain = with Fs, Disk, FileInfo, FileControl = FakeDisk.new() { answers(steps, false) }
+  expect answers(steps, true) == plain
 }
