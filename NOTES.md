@@ -20,6 +20,7 @@
 14. A salvage never searches for the next entry, since a text can quote one. After a header that it can't recover, as when a whole sector is lost, the gap runs to the file's end.
 15. A commit goes after every entry that's in the folder, and changes no journal file but the newest, whichever older files are missing or have been copied back.
 16. The monthly round in README.md never replaces an archived file.
+17. A sealing never calls a sound seal broken.
 
 Damage that looks just like a crash is taken for one, which is the one exception to rules 6 and 7. The entries that it covers are removed, and rule 8 leaves a record of that. A seal that covered them is broken by that damage.
 
@@ -35,11 +36,13 @@ Damage that looks just like a crash is taken for one, which is the one exception
 - A replay or a salvage that runs during a commit may see that entry, even if its sync then fails and it's taken back. It's then the last entry that it sees.
 - A replay visits the entries before any damage, and then fails, so only a salvage gives the rest of that file, including the entries that a writer which was already open has committed since. To judge the damage, it or an open reads the rest of that file into memory.
 - A salvage only hands over a gap once it has found where that ends, so a disk error can come in its place.
-- A writer refuses to open a journal whose newest file is damaged, and leaves that file as it is. One that's already open only rereads the file for a repair, and then refuses too. To go on, create an empty file with the next number. Opens and commits don't read older files.
+- A writer refuses to open a journal whose newest file is damaged, and leaves that file as it is. One that's already open only rereads the file for a repair, and then refuses too. To go on, create an empty file with the next number. Opens and commits don't read older files, except that an open measures any that's a link.
 - A rollover whose write fails may leave the new file empty, and the next entry goes there.
 - After an interrupted commit, the next writer replaces the newest file with a copy, and needs room for that. Until then journal.lock may hold one byte. A power cut during the copy can leave it as a hidden file, which the journal ignores and may never remove.
 - A commit leaves the number of its file in journal.lock, as 8 bytes, so that the next needn't list the folder. It only lists it if that note is gone or out of date, as after a repair, or a commit that failed before its write.
 - The cap can be raised between runs. It can only be lowered as far as the largest file in the folder. A writer that's still open with a lower cap fails with the reason `:too_large` when it has to read a file that's over that cap.
+- An open refuses a linked file that's over the folder's own limit with the reason `:too_large`, as a replay does, since it can't be read to be measured. It ignores an older file's link that leads to nothing that it can read in the folder.
+- The monthly round archives a copy of a linked file and removes the link, but leaves the file that it led to.
 - A program that was built with a version of the package from before records ignores them, and makes none when it repairs. One from before the note in journal.lock takes that for an interrupted commit, and makes a repair that removes nothing.
 - The newest file has to stay in the folder. If all are removed, a journal that's opened afterward starts again at 1.
 - A folder with no journal files replays and salvages as no entries, and files with other names are ignored.

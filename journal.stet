@@ -97,10 +97,11 @@ pub fn Journal.open(take folder: grants.Writable, cap: Size) -> Journal
     writing.Turn.cut,
   ]
 
+  folder.make_folders(".")
+  writing.check_file_sizes(folder.readable, cap)
+
   // With this limit, the folder itself would refuse a write that went past the cap.
   capped = folder.with_max_file_size(cap)
-  capped.make_folders(".")
-  writing.check_file_sizes(capped.readable, cap)
   end = writing.in_turn(capped, turn => {
     turn.check_folder_limit(cap)
     turn.recover()

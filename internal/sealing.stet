@@ -39,8 +39,8 @@ pub fn go_on(folder: grants.Readable, earlier: Seal, end: Position) -> Seal {
 // Fails if the seal's file doesn't reach as far as the seal.
 pub fn check_length(folder: grants.Readable, seal: Seal) {
   if seal.end == layout.beginning { return }  // A journal has no files until its first append.
-  stat = folder.stat(layout.file_name(seal.end.file)) else fail MissingFile { file: seal.end.file }
-  if stat.size < seal.end.offset { fail BrokenSeal { seal } }
+  reach = reading.reach(folder, seal.end) else fail MissingFile { file: seal.end.file }
+  if reach is :before_it { fail BrokenSeal { seal } }
 }
 
 pub fn check(folder: grants.Readable, seals: [Seal], start: Seal) {

@@ -34,9 +34,26 @@ InDoubt is Shown {
 
 pub fn check_file_sizes(folder: grants.Readable, cap: Size) {
   for item in folder.list(".") {
-    if layout.file_number(item.name) is some(file) and item.stat.size > cap {
+    file = layout.file_number(item.name) else continue
+    if item.stat.kind is :link {
+      check_linked_size(folder, file, cap)
+    } else if item.stat.size > cap {
       fail FileOverCap { file, size: item.stat.size, cap }
     }
+  }
+}
+
+// A link that leads to no file that can be read here is left for whatever needs its entries.
+fn check_linked_size(folder: grants.Readable, file: FileNumber, cap: Size) {
+  reach = reading.reach(folder, Position { file, offset: cap }) catch e {
+    if e.reason is :denied | :invalid | :is_folder | :not_folder | :not_file { return }
+    fail e
+  }
+
+  if reach is some(:past_it) {
+    var size = 0
+    folder.read_with(layout.file_name(file), bytes => { size += bytes.size })
+    fail FileOverCap { file, size, cap }
   }
 }
 
@@ -198,12 +215,14 @@ fn Turn.clean_end(self, newest: FileNumber?, seen: Position) -> Position? {
   if file < seen.file or @is_marked() { return none }
 
   start = if file == seen.file { seen } else { Position { file, offset: 0 } }
-  stat = try @folder.readable.stat(layout.file_name(file))
-  if stat.size < start.offset { return none }
-  if stat.size == start.offset { return start }
-
-  scanned = reading.scan(@folder.readable, start, (_, _) => {}) catch Damaged(_) { return none }
-  if scanned.has_leftovers() { none } else { scanned.end }
+  match try reading.reach(@folder.readable, start) {
+    :before_it => none
+    :at_it => start
+    :past_it => {
+      scanned = reading.scan(@folder.readable, start, (_, _) => {}) catch Damaged(_) { return none }
+      if scanned.has_leftovers() { none } else { scanned.end }
+    }
+  }
 }
 
 // Settles any append that was interrupted, and returns where the journal's last entry ends. Older

@@ -5,9 +5,9 @@ import grants
 import io
 import system { FakeDisk }
 import ../internal/layout { file_name }
-import ../journal { BrokenSeal, Entry, FileOverCap, Journal, Position, Seal }
+import ../journal { BrokenSeal, Entry, FileOverCap, Journal, MissingFile, Position, Seal }
 import ./helpers { open, replayed, sized }
-import ./seal_helpers { cap, commit_range, file_1, file_2, fill, numbered, seal_b, seal_c }
+import ./seal_helpers { cap, commit_range, file_1, file_2, file_3, fill, numbered, seal_b, seal_c }
 
 with Fs, Disk, FileInfo, FileControl = FakeDisk.new()
 
@@ -54,6 +54,54 @@ test "a commit doesn't take the length of a link for that of the newest file" {
 
   expect idle.append(numbered(5)) == Position { file: 1, offset: 341 }
   expect replayed() == [first, numbered(2), numbered(3), numbered(4), numbered(5)]
+}
+
+test "a linked file that's over the folder's own limit can't be measured, but is still refused" {
+  _ = fill()
+  link_to(file_1, "2026/{file_1}")
+  expect open(999) fails io.Error { reason: :too_large, .. }
+}
+
+test "an older file's link that leads nowhere doesn't stop a writer, or break a seal" {
+  _ = fill()
+  io.remove("00000002.journal")
+  io.make_folders("2026")
+  target = each("missing", "2026", file_2, "{file_1}/below")
+  file_details.make_symlink_below(io.Folder.open_to_edit("."), file_2, target)
+
+  var audit = open(cap)
+  expect audit.append(numbered(26)) == Position { file: 3, offset: 500 }
+  if target == "missing" {
+    expect audit.seal(seal_b) fails MissingFile { file: 2 }
+  } else {
+    expect audit.seal(seal_b) fails io.Error { .. }
+  }
+}
+
+test "a link that leaves the folder is denied to whatever needs its file" {
+  var audit = fill()
+  (name, outside): (Path, Path) =
+    each(("00000002.journal", "../2.journal"), ("00000003.journal", "../3.journal"))
+  io.rename(name, outside)
+  file_details.make_symlink(outside, name)
+
+  expect audit.seal(seal_b) fails io.Error { reason: :denied, .. }
+  expect replayed() fails io.Error { reason: :denied, .. }
+  if "{name}" == file_3 {
+    expect open(cap) fails io.Error { reason: :denied, .. }
+    expect audit.append(numbered(26)) fails io.Error { reason: :denied, .. }
+  } else {
+    expect open(cap) succeeds
+    expect audit.append(numbered(26)) succeeds
+  }
+}
+
+test "so is the repair of a linked file" {
+  var audit = fill()
+  Fs.write_file(file_3, Fs.files[file_3] + "AUD1".bytes)
+  link_to(file_3, "2026/{file_3}")
+  expect audit.append(numbered(26)) fails io.Error { reason: :denied, .. }
+  expect open(cap) fails io.Error { reason: :denied, .. }
 }
 
 // Each entry takes 40 bytes, so a file holds three.
