@@ -1,11 +1,11 @@
 // Calls that run out of time, or are canceled, on a disk that's slow.
 
 import io
-import system { FakeDisk }
+import system { FakeDisk, FsError }
 import tasks
 import ../journal { InDoubt, Journal, Position }
-import ./helpers { open, replayed }
-import ./seal_helpers { cap, numbered }
+import ./helpers { open, replayed, sized }
+import ./seal_helpers { cap, file_1, numbered }
 
 with Fs, Disk, FileInfo, FileControl = FakeDisk.new()
 
@@ -59,5 +59,94 @@ test "a sync that really fails within the limit has the disk's own reason" {
   var audit = with_one_entry()
   Fs.failing_syncs = 1
   expect append_within(edit audit, 1m, sync_time: 200ms) fails io.Error { reason: :other, .. }
+  expect_retry_to_work(edit audit)
+}
+
+type Call = opening | commit | rollover | sealing
+
+fn make(call: Call, edit audit: Journal) {
+  match call {
+    :opening => audit = open(cap)
+    :commit => _ = audit.append(numbered(2))
+    :rollover => _ = audit.append(sized("large", cap))
+    :sealing => _ = audit.seal()
+  }
+}
+
+// Stops `work` after this time, by a limit and by a cancel, and returns how it failed.
+fn failure_after<E>(time: Duration, work: fn() fails E | io.Error) -> io.Error? fails E {
+  is_canceled = each(false, true)
+  {
+    if is_canceled {
+      tasks.cancel_when(work, () => { _ = tasks.sleep(time) })
+    } else {
+      tasks.limit_waits(time, work)
+    }
+  } catch io.Error(e) {
+    return e
+  }
+
+  none
+}
+
+// These stop a call before its first sync, in each of the next ones, and after its last.
+const max_syncs = 9
+
+test "whenever a call is stopped on a sound disk, it succeeds, or is busy or canceled" {
+  var audit = with_one_entry()
+  match each(0..3) {
+    0 => {}
+    1 => Fs.write_file("journal.lock", [0])
+    else => Fs.write_file(file_1, Fs.files[file_1] + "AUD1".bytes)
+  }
+
+  (call, syncs) = (each(Call.all), each(0..=max_syncs))
+  failure = with Disk = SlowDisk { sync_time: 200ms } {
+    failure_after(max(0s, 200ms * syncs - 100ms), () => make(call, edit audit))
+  }
+
+  if failure is some(e) {
+    expect e.reason is :busy | :canceled
+    expect syncs < max_syncs
+    expect replayed() == [numbered(1)]
+    make(call, edit audit)
+  }
+
+  Disk.restart(0)
+  expect replayed().size == if call is :commit | :rollover { 2 } else { 1 }
+}
+
+test "so it is if it was stopped so long ago that there's no time left to clean up" {
+  var audit = with_one_entry()
+  call = each(Call.all)
+  failure = failure_after(1ms, () => {
+    _ = tasks.sleep(1m)
+    _ = as_cleanup(() => tasks.sleep(1m))
+    make(call, edit audit)
+  })
+
+  expect failure?.reason == :canceled
+  expect_retry_to_work(edit audit)
+}
+
+test "a disk that fails in time is blamed, even if the time runs out as the write is taken back" {
+  var audit = with_one_entry()
+  (reason, time) = each((FsError.other, 100ms), (FsError.full, 100ms), (FsError.other, 300ms))
+  if time < 200ms { Disk.write_at.answer_next(:failed(reason)) } else { Fs.failing_syncs = 1 }
+
+  failure = with Disk = SlowDisk { sync_time: 200ms } {
+    failure_after(time, () => make(:commit, edit audit))
+  }
+
+  expect failure?.reason == reason
+  expect_retry_to_work(edit audit)
+}
+
+test "a commit is in doubt if the disk is too slow to take it back in the time for cleaning up" {
+  var audit = with_one_entry()
+  expect append_within(edit audit, 50ms, sync_time: 6s) fails InDoubt {
+    cause: io.Error { reason: :busy, .. },
+  }
+
   expect_retry_to_work(edit audit)
 }
