@@ -2,6 +2,7 @@
 
 ## Open question
 - Does rule 15 have to cover a file that's put in the folder by hand, with a number that's two or more past the newest? A writer that's already open doesn't see it until another has committed there, since it would have to list the folder in every commit. The same goes for a later file if the next one is missing, and an old copy of journal.lock has been put back.
+- Is `InDoubt` right for a commit that runs out of time on a sound disk whose sync takes over 5 s? A package can't wait longer than that to take the entry back, and `:busy` would promise that it's gone, against rule 5.
 
 ## Rules that must always hold
 1. What I append is what I read back, in the same order, and two different entries never look alike on disk.

@@ -90,6 +90,7 @@ pub fn Journal.open(take folder: grants.Writable, cap: Size) -> Journal
     grants.File.sync,
   ]
 
+  claim never uses grants.File.sync except [writing.Turn.sync]
   claim never uses grants.Writable.save_with except [writing.Turn.repair]
   claim never uses grants.File.resize except [
     writing.Turn.mark,
@@ -215,6 +216,7 @@ pub fn Journal.commit(edit self, take reservation: Reservation) -> Position
     grants.File.sync,
   ]
 
+  claim never uses grants.File.sync except [writing.Turn.sync]
   claim never uses grants.Writable.save_with except [writing.Turn.repair]
   claim never uses grants.File.resize except [
     writing.Turn.mark,
@@ -288,6 +290,7 @@ pub fn Journal.seal(self, earlier: Seal = Seal.blank(1)) -> Seal
     grants.File.sync,
   ]
 
+  claim never uses grants.File.sync except [writing.Turn.sync]
   claim never uses grants.Writable.save_with except [writing.Turn.repair]
   claim never uses grants.File.resize except [
     writing.Turn.mark,

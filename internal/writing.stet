@@ -163,10 +163,27 @@ fn Turn.leave_note(self, newest: FileNumber) {
   @lock.write_at(0, u64(newest).be_bytes()) catch _ { @unmark() }
 }
 
+// Unlike a read through `lock`, this fails as `:canceled` in a task that's out of time. So such a
+// task never begins a write, which it might have no time to take back.
 fn Turn.read_note(self) -> FileNumber? {
-  var note = [u8(0); note_size]
-  if @lock.read_at(0, edit note) < note_size { return none }
-  FileNumber.of(note.load_be64(0))
+  FileNumber.of(try @folder.readable.read_bytes_at(lock_name, 0, note_size).be64(0))
+}
+
+// Whether the task's time limit has passed, or it has been canceled. To ask `tasks`, the package
+// would need a grant from every program that uses it.
+fn Turn.is_out_of_time(self) -> Bool {
+  _ = @read_note() catch e { return e.reason is :canceled }
+  false
+}
+
+// A sync or a save whose wait is cut short may fail with `:other`, just as it does on a bad disk.
+fn Turn.explain(self, take failure: io.Error) -> io.Error {
+  if failure.reason is :other and @is_out_of_time() { failure.reason = :busy }
+  failure
+}
+
+fn Turn.sync(self, file: grants.File) {
+  file.sync() catch e { fail @explain(e) }
 }
 
 // A lower limit would otherwise go unnoticed until a file reached it, and then stop every append.
@@ -294,7 +311,9 @@ fn Turn.repair(self, scanned: Scanned, known: Position) -> Position {
 
   // Bytes whose sync failed still read back, but no later sync saves them. Only a copy does.
   name = layout.file_name(scanned.end.file)
-  @folder.save_with(name, add => @folder.readable.read_with(name, bytes => add(bytes)))
+  @folder.save_with(name, add => @folder.readable.read_with(name, bytes => add(bytes))) catch e {
+    fail @explain(e)
+  }
 
   // They can also turn to zeros at any time, so the copy may not have an entry that the scan saw.
   copied = @scan_whole(scanned.end.file, known)
@@ -312,7 +331,7 @@ fn Turn.remove_leftovers(self, scanned: Scanned) {
 
 // A record that's already there is synced again, since its writer may have been interrupted.
 fn Turn.record(self, removed: Span) {
-  @folder.with_open(records.record_name(removed), durable: true, file => file.sync())
+  @folder.with_open(records.record_name(removed), durable: true, file => @sync(file))
 }
 
 // Removes whatever follows `end` in its file. Without the sync, a power cut could bring those bytes
@@ -327,7 +346,7 @@ fn Turn.cut(self, end: Position) {
 
   with_file(@folder, layout.file_name(end.file), durable: false, file => {
     file.resize(end.offset)
-    file.sync()
+    @sync(file)
   })
 }
 
@@ -357,7 +376,7 @@ pub fn Turn.write_entry(self, at: Position, bytes: [u8]) {
     @mark()
     has_begun = true
     file.write_at(at.offset, bytes)
-    file.sync()
+    @sync(file)
   }) catch cause {
     // This opens the file again, because a handle whose sync has failed refuses every change.
     if has_begun {

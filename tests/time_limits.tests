@@ -116,7 +116,29 @@ test "whenever a call is stopped on a sound disk, it succeeds, or is busy or can
   expect replayed().size == if call is :commit | :rollover { 2 } else { 1 }
 }
 
-test "so it is if it was stopped so long ago that there's no time left to clean up" {
+test "so it is if any other wait is the slow one" {
+  var audit = with_one_entry()
+  Fs.write_file(file_1, Fs.files[file_1] + "AUD1".bytes)
+  (call, start) = (each(Call.all), Clock.monotonic())
+  simulate(only: [:slow], () => tasks.limit_waits(50ms, () => make(call, edit audit))) catch e {
+    if e is InDoubt(doubt) {
+      // The disk has also used up the time for taking the entry back.
+      expect doubt.cause.reason is :busy and Clock.monotonic() - start > 5s
+    } else {
+      expect e is io.Error { reason: :busy | :canceled, .. }
+    }
+  }
+}
+
+test "such as the one in which a repair's copy replaces the file" {
+  audit = with_one_entry()
+  Fs.write_file("journal.lock", [0])
+  expect simulate(replay: "slow(Disk.publish, 1, 1s)", () => {
+    tasks.limit_waits(500ms, () => audit.seal())
+  }) fails io.Error { reason: :busy, .. }
+}
+
+test "a call is canceled if it was stopped so long ago that there's no time left to clean up" {
   var audit = with_one_entry()
   call = each(Call.all)
   failure = failure_after(1ms, () => {
