@@ -1,6 +1,7 @@
 // Runs the journal on the real disk: with many small entries, with two that each fill 64 MiB, with
 // several writers at once, and with a repair that removes 64 MiB. Each of those is also sealed.
-// It then salvages files of about 64 MiB, in which half of the entries are damaged.
+// It then salvages files of about 64 MiB, in which half of the entries are damaged, and times a
+// writer that only seals.
 import grants
 import io
 import journal { BrokenSeal, CapOverFolderLimit, Entry, Journal, Seal, Span }
@@ -118,6 +119,28 @@ fn salvage_half(folder: Path, pairs: Size, size: Size) {
   if seen != 2 * pairs + 1 { panic("the salvage gave {seen} items") }
 }
 
+// Has one writer commit and another seal, 200 times, in a file that already has `count` entries.
+fn seal_from_the_side(folder: Path, count: Size) {
+  var committer = Journal.open(grants.writable(folder), 64 << 20)
+  sealer = Journal.open(grants.writable(folder), 64 << 20)
+  _ = committer.append(numbered(0, 60))
+  file: Path = "{folder}/00000001.journal"
+  io.save(file, io.read(file).repeat(count))
+
+  began = Clock.monotonic()
+  var seal = committer.seal(), spent = 0s
+  whole_time = Clock.monotonic() - began
+  for number in 0..200 {
+    _ = committer.append(numbered(number, 60))
+    start = Clock.monotonic()
+    seal = sealer.seal(seal)
+    spent += Clock.monotonic() - start
+  }
+
+  if seal != sealer.seal() { panic("the last seal is wrong") }
+  if spent > whole_time * 10 { panic("the sealings took {spent}, and a whole one {whole_time}") }
+}
+
 fn is_refused(folder: Path, limit: Size, cap: Size) -> Bool {
   _ = Journal.open(
     grants.writable(folder).with_max_file_size(limit),
@@ -137,6 +160,7 @@ fn main() {
     remove_zeros("{temp}/zeros", cap: 64 << 20)
     salvage_half("{temp}/small_gaps", pairs: 300_000, size: 100)
     salvage_half("{temp}/large_gap", pairs: 1, size: 32 << 20)
+    seal_from_the_side("{temp}/sealer", count: 600_000)
     if not is_refused("{temp}/limit", limit: 99, cap: 100) { panic("a low limit was missed") }
     if is_refused("{temp}/limit", limit: 1 << 56, cap: 1 << 56) { panic("a vast cap was refused") }
   })

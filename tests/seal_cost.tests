@@ -1,0 +1,46 @@
+// How much a sealing reads, when another writer has done the committing.
+
+import system { FakeDisk }
+import ../internal/encoding { encode }
+import ../journal { Journal, Seal, Span }
+import ./helpers { open, removals }
+import ./seal_helpers { commit_range, file_1, file_2, numbered }
+
+with Fs, Disk, FileInfo, FileControl = FakeDisk.new()
+
+const cap = 64 << 20
+
+fn bytes_read() -> Int {
+  Disk.read_at.calls.sum(call => if call.result is :ok(size) { size } else { 0 })
+    + Disk.read_at_yielding.calls.sum(call => if call.result is :ok(size) { size } else { 0 })
+}
+
+// Returns the new seal. Each new entry may be read once to find the end, and once for the seal.
+fn seal_cheaply(audit: Journal, earlier: Seal) -> Seal {
+  before = bytes_read()
+  seal = audit.seal(earlier)
+  expect bytes_read() - before <= 2 * 100 * (seal.count - earlier.count)
+  seal
+}
+
+// test/real_disk.stet does this with 600,000 entries.
+test "a writer that only seals doesn't read the whole file each time" {
+  var committer = open(cap)
+  sealer = open(cap)
+  (newest, file) = each((file_1, 1), (file_2, 2))
+  Fs.write_file(file_1, encode(numbered(0)))
+  Fs.write_file(newest, encode(numbered(0)).repeat(1000))
+
+  var seal = committer.seal()
+  for number in 1..=20 {
+    commit_range(edit committer, number, number)
+    seal = seal_cheaply(sealer, seal)
+  }
+
+  expect seal == sealer.seal()
+
+  Fs.write_file(newest, Fs.files[newest] + encode(numbered(21))[..50])
+  expect sealer.seal(seal) == seal
+  expect removals() == [Span { file, offset: 102_000, size: 50 }]
+  expect Fs.files[newest].size == 102_000
+}
