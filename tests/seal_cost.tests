@@ -2,9 +2,9 @@
 
 import system { FakeDisk }
 import ../internal/encoding { encode }
-import ../journal { Journal, Seal, Span }
+import ../journal { Journal, Position, Seal, Span }
 import ./helpers { open, removals }
-import ./seal_helpers { commit_range, file_1, file_2, numbered }
+import ./seal_helpers { commit_range, file_1, file_2, fill, numbered, seal_c }
 
 with Fs, Disk, FileInfo, FileControl = FakeDisk.new()
 
@@ -43,4 +43,37 @@ test "a writer that only seals doesn't read the whole file each time" {
   expect sealer.seal(seal) == seal
   expect removals() == [Span { file, offset: 102_000, size: 50 }]
   expect Fs.files[newest].size == 102_000
+}
+
+type Writer = one | other | third
+type Count = Int where 1 <= it <= 6
+type Age = Int where 0 <= it <= 3
+type Step = commit(Writer, Count) | seal(Writer, Age) | reopen(Writer)
+type Steps = List<Step> where it.size <= 24
+
+test "whoever seals, it reads only what's new, and gives the seal of everything" (steps: Steps) {
+  var writers = List.filled_by(3, _ => open(1000)), seals: List<Seal> = [Seal.blank(1)]
+  for step in steps {
+    match step {
+      :commit(writer, count) => commit_range(edit writers[Int(writer)], 1, count)
+      :seal(writer, age) => {
+        seal = seal_cheaply(writers[Int(writer)], seals[max(0, seals.size - 1 - age)])
+        expect seal == open(1000).seal()
+        seals.push(seal)
+      }
+      :reopen(writer) => writers[Int(writer)] = open(1000)
+    }
+  }
+}
+
+test "a seal that ends anywhere gets one answer from every writer, and changes no file" {
+  idle = open(1000)
+  committer = fill()
+  files = Fs.files
+  end = Position { file: each(1..=4), offset: each(0, 1, 100, 450, 496, 499, 500, 501, 1 << 56) }
+  earlier = Seal { ..seal_c, end }
+
+  expect ("{idle.seal(earlier)}" catch e { "{e}" })
+    == ("{committer.seal(earlier)}" catch e { "{e}" })
+  expect Fs.files == files
 }
