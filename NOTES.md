@@ -47,7 +47,7 @@ Damage that looks just like a crash is taken for one, which is the one exception
 - A program that was built with a version of the package from before records ignores them, and makes none when it repairs. One from before the note in journal.lock takes that for an interrupted commit, and makes a repair that removes nothing.
 - The newest file has to stay in the folder. If all are removed, a journal that's opened afterward starts again at 1.
 - A folder with no journal files replays and salvages as no entries, and files with other names are ignored.
-- Sealing finds the journal's end as a commit does. So damage in the newest file that would stop that writer's commit stops its sealing too, even if the earlier seal covers that part.
+- Sealing looks for the journal's end from the earlier seal's, or from its writer's if that's later. It only reads what that seal covers if it has to repair, or what follows isn't whole entries. Then damage anywhere in the newest file stops it.
 - Sealing fails as damaged if entries that its writer knows of are gone, even where a replay would take that for a crash. It also does if the earlier seal now ends in the middle of an entry. If that seal's file is shorter than its offset, it names the seal as broken instead.
 - A check trusts all that's before its start, even if that file is now shorter than the start's offset. It needs no file for a seal that ends where the one ahead of it does.
 - A check stops at the first broken seal, missing file or disk error that it meets, oldest first.

@@ -259,7 +259,7 @@ pub fn Journal.append(edit self, entry: Entry) -> Position
 pub fn Journal.seal(self, earlier: Seal = Seal.blank(1)) -> Seal
     fails BrokenSeal | Damaged | MissingFile | io.Error uses files {
   // The seal goes as far as the end that was found in a turn, once all before it was settled.
-  claim before writing.Turn.find_end(_, _) { writing.has_lock() }
+  claim before writing.Turn.find_end(_, _, _) { writing.has_lock() }
   claim if succeeds {
     last writing.Turn.find_end returned found
       and last sealing.extend(_, from, end) returned seal
@@ -298,7 +298,7 @@ pub fn Journal.seal(self, earlier: Seal = Seal.blank(1)) -> Seal
     writing.Turn.cut,
   ]
 
-  end = writing.in_turn(@folder, turn => turn.find_end(@end)) catch Damaged(damage) {
+  end = writing.in_turn(@folder, turn => turn.find_end(@end, earlier.end)) catch Damaged(damage) {
     // A cut that broke the earlier seal is also damage, if this writer knew of what's gone.
     sealing.check_length(@folder.readable, earlier)
     fail damage

@@ -205,11 +205,13 @@ pub fn Turn.catch_up(self, known: Position) -> Position {
   @clean_end(newest, known) else @recover(known)
 }
 
-// Like `catch_up`, but it always lists the folder.
-pub fn Turn.find_end(self, known: Position) -> Position {
+// Like `catch_up`, but it always lists the folder, and it doesn't read what's before `sealed`
+// either. That's the caller's word, so a repair only goes by `known`.
+pub fn Turn.find_end(self, known: Position, sealed: Position) -> Position {
   claim never uses files except [files.read, Turn.recover]
 
-  @clean_end(reading.newest_file(@folder.readable), known) else @recover(known)
+  seen = if layout.is_before(known, sealed) { sealed } else { known }
+  @clean_end(reading.newest_file(@folder.readable), seen) else @recover(known)
 }
 
 // Returns the file that the note names, unless there's a sign of a later one. That may have been

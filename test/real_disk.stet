@@ -138,7 +138,9 @@ fn seal_from_the_side(folder: Path, count: Size) {
   }
 
   if seal != sealer.seal() { panic("the last seal is wrong") }
-  if spent > whole_time * 10 { panic("the sealings took {spent}, and a whole one {whole_time}") }
+  if spent > whole_time * 10 {
+    panic("the sealings took {spent}, and a whole one {whole_time}")
+  }
 }
 
 fn is_refused(folder: Path, limit: Size, cap: Size) -> Bool {

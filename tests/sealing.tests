@@ -5,7 +5,8 @@ import ../internal/sealing { go_on }
 import ../journal { BrokenSeal, Damaged, MissingFile, Position, Seal, Span }
 import ./helpers { file_sizes, open, removals, sized }
 import ./seal_helpers {
-  cap, commit_range, cut, file_1, file_2, file_3, fill, numbered, seal_a, seal_b, seal_c, zero_from,
+  cap, check, commit_range, cut, file_1, file_2, file_3, fill, numbered, seal_a, seal_b, seal_c,
+  zero_from,
 }
 
 with Fs, Disk, FileInfo, FileControl = FakeDisk.new()
@@ -67,6 +68,14 @@ test "sealing reports damage in what it reads, and doesn't recheck the earlier s
   expect audit.seal(seal_c) == seal_c
 }
 
+test "nor does a writer that's behind, so it takes a check to find damage in them" {
+  idle = open(cap)
+  _ = fill()
+  zero_from(file_3, 200)
+  expect idle.seal(seal_c) == seal_c
+  expect check([seal_c]) fails BrokenSeal { seal: seal_c }
+}
+
 test "an earlier seal that now ends in the middle of an entry reads as damage" {
   _ = fill()
   cut(file_3, 400)
@@ -93,8 +102,10 @@ test "an earlier seal is broken once a repair has removed its entries" {
   _ = fill()
   zero_from(file_3, 200)
 
-  // The repair is either an open's, or the sealing's own.
-  audit = if each(false, true) { open(cap) } else { idle }
+  // The repair is either an open's, or the sealing's own, which the mark of a crash calls for.
+  is_reopened = each(false, true)
+  if not is_reopened { Fs.write_file("journal.lock", [0]) }
+  audit = if is_reopened { open(cap) } else { idle }
   expect audit.seal(seal_c) fails BrokenSeal { seal: seal_c }
   expect removals() == [Span { file: 3, offset: 200, size: 300 }]
 }
