@@ -1,6 +1,6 @@
 # Notes
 
-## Open question
+## Open questions
 - Does rule 15 have to cover a file that's put in the folder by hand, with a number that's two or more past the newest? A writer that's already open doesn't see it until another has committed there, since it would have to list the folder in every commit. The same goes for a later file if the next one is missing, and an old copy of journal.lock has been put back.
 - Is `InDoubt` right for a commit that runs out of time on a sound disk whose sync takes over 5 s? A package can't wait longer than that to take the entry back, and `:busy` would promise that it's gone, against rule 5.
 
@@ -40,7 +40,7 @@ Damage that looks just like a crash is taken for one, which is the one exception
 - A writer refuses to open a journal whose newest file is damaged, and leaves that file as it is. One that's already open only rereads the file for a repair, and then refuses too. To go on, create an empty file with the next number. Opens and commits don't read older files, except that an open measures any that's a link.
 - A rollover whose write fails may leave the new file empty, and the next entry goes there.
 - After an interrupted commit, the next writer replaces the newest file with a copy, and needs room for that. Until then journal.lock may hold one byte. A power cut during the copy can leave it as a hidden file, which the journal ignores and may never remove.
-- A commit leaves the number of its file in journal.lock, as 8 bytes, so that the next needn't list the folder. It only lists it if that note is gone or out of date, as after a repair, or a commit that failed before its write.
+- A commit leaves the number of its file in journal.lock, as 8 bytes, so that the next needn't list the folder. A commit only lists the folder if that note is gone or out of date, as it is after a repair, or after a commit that failed before its write.
 - The cap can be raised between runs. It can only be lowered as far as the largest file in the folder. A writer that's still open with a lower cap fails with the reason `:too_large` when it has to read a file that's over that cap.
 - An open refuses a linked file that's over the folder's own limit with the reason `:too_large`, as a replay does, since it can't be read to be measured. It ignores an older file's link that leads to nothing that it can read in the folder.
 - The monthly round archives a copy of a linked file and removes the link, but leaves the file that it led to.

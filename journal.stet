@@ -54,6 +54,7 @@ pub fn encoded_size(entry: Entry) -> Size { encoding.encoded_size(entry) }
 //
 // Several tasks or programs may each open the same folder. They take turns, and an open, a commit
 // or a sealing that meets another's turn fails at once with an `io.Error` whose reason is `:busy`.
+// One that runs out of time fails as `:busy` or `:canceled`, within the limits in README.md.
 pub unique type Journal { folder: grants.Writable, pub readonly cap: Size, end: Position }
 
 // Opens the journal in `folder`, and creates the folder if it's missing. If a crash has left part
