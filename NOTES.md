@@ -1,29 +1,23 @@
 # Notes
 
-## Open questions
-- Does rule 15 have to cover a file that's put in the folder by hand, with a number that's two or more past the newest? A writer that's already open doesn't see it until another has committed there, since it would have to list the folder in every commit. The same goes for a later file if the next one is missing, and an old copy of journal.lock has been put back.
-- Is `InDoubt` right for a commit that runs out of time on a sound disk whose sync takes over 5 s? A package can't wait longer than that to take the entry back, and `:busy` would promise that it's gone, against rule 5.
-
 ## Rules that must always hold
 1. What I append is what I read back, in the same order, and two different entries never look alike on disk.
 2. An entry is whole in one file. It's never split across two.
 3. No file in the folder ever exceeds the cap, however many records there are, and a new journal file starts only when the next entry wouldn't fit.
 4. An entry that's too large for any file is refused with its size, and nothing is written.
-5. An append that I start is either committed or abandoned, and an abandoned one leaves no bytes on disk.
-6. Once I'm told that an entry is committed, no crash, disk error or other writer loses it.
-7. Damage is reported. It's never replayed or salvaged as an entry, and a repair never deletes an entry that's still whole.
-8. No repair removes a byte without a record that covers it, whatever crash, power cut or disk error interrupts it.
-9. The journal never changes or deletes a record.
-10. A check never passes if an entry has been changed, moved, added or removed in the stretch that it checks, short of a SHA-256 collision.
-11. No crash, power cut, disk error or other writer breaks a seal that I've been given.
-12. A salvage gives every entry that a replay would, in the same order and at the same position.
-13. If a salvage succeeds and the files don't change meanwhile, each byte of the files that it covers is in exactly one of its entries or gaps.
-14. A salvage never searches for the next entry, since a text can quote one. After a header that it can't recover, as when a whole sector is lost, the gap runs to the file's end.
-15. A commit goes after every entry that's in the folder, and changes no journal file but the newest, whichever older files are missing or have been copied back.
-16. The monthly round in README.md never replaces an archived file.
-17. A sealing never calls a sound seal broken.
+5. An append that I start is either committed or abandoned, and an abandoned one leaves no bytes on disk. If a failed write can't be taken back, even just because that takes over 5 s, I'm told that it's in doubt.
+6. Once I'm told that an entry is committed, or I'm given a seal, no crash, power cut, disk error or other writer loses that entry or breaks that seal.
+7. Damage is reported. It's never replayed or salvaged as an entry, and a repair never deletes an entry that's still whole. So a salvage never searches for the next entry, since a text can quote one, and after a header that it can't recover the gap runs to the file's end.
+8. No repair removes a byte without a record that covers it, whatever crash, power cut or disk error interrupts it, and the journal never changes or deletes a record.
+9. A check never passes if an entry has been changed, moved, added or removed in the stretch that it checks, short of a SHA-256 collision.
+10. A sealing never calls a sound seal broken.
+11. A salvage gives every entry that a replay would, in the same order and at the same position. If it succeeds and the files don't change meanwhile, each byte of the files that it covers is in exactly one of its entries or gaps.
+12. A commit goes after every entry that's in the folder, and changes no journal file but the newest, whichever older files are missing or have been copied back. A writer that's already open needn't see a file that's put in by hand past a missing number, or cope with an old copy of journal.lock.
+13. The monthly round in README.md never replaces an archived file.
 
-Damage that looks just like a crash is taken for one, which is the one exception to rules 6 and 7. The entries that it covers are removed, and rule 8 leaves a record of that. A seal that covered them is broken by that damage.
+Rule 7 has two exceptions, and the first is also the one exception to rule 6:
+- Damage that looks just like a crash is taken for one. The entries that it covers are removed, and rule 8 leaves a record of that. A seal that covered them is broken by that damage.
+- Damage that leaves a whole entry just where one should start isn't seen there. So if bytes are taken out or put in, and that moves an entry which another's text quotes to such a place, it's read as if it had been committed.
 
 ## Other rules
 - The end of the newest file is taken for a crash if whatever is left of its first four bytes is an entry's marker, and either it stops early, or all that it has in one 512-byte sector is zeros, every byte of a checksum before that sector is right, and no later entry is found. One changed byte can look so, as when it zeroes the last nonzero byte that the entry has in a sector, or the entry's text fills a sector with NULs. So can zeros from an entry's start to the end of the file, however many committed entries they cover.
