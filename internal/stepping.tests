@@ -1,5 +1,5 @@
 import ./encoding { encode }
-import ../tests/salvage_helpers { quotation }
+import ../tests/helpers/entries { quotation }
 
 const next = Entry { actor: "bo", change: "paid", time: Moment.from_seconds(1_800_000_000) }
 

@@ -4,7 +4,9 @@ import ../internal/encoding { encode }
 import ../journal {
   CapOverFolderLimit, Entry, FileOverCap, Journal, OutOfFileNumbers, Position, TooLarge,
 }
-import ./helpers { file_sizes, open, replayed, sized }
+import ./helpers/calls { open, replayed }
+import ./helpers/entries { sized }
+import ./helpers/files { file_sizes }
 
 with Fs, Disk, FileInfo, FileControl = FakeDisk.new()
 

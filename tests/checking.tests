@@ -3,11 +3,10 @@ import io
 import system { FakeDisk }
 import ../internal/encoding { encode }
 import ../journal { BrokenSeal, Damaged, Entry, MissingFile, NoSeals, Seal, SealOutOfOrder, Span }
-import ./helpers { file_sizes, open, removals, replayed }
-import ./seal_helpers {
-  cap, check, commit_range, cut, file_1, file_2, file_3, fill, numbered, seal_a, seal_b, seal_c,
-  zero_from,
-}
+import ./helpers/calls { check, commit_range, open, removals, replayed }
+import ./helpers/entries { numbered }
+import ./helpers/files { cut, file_1, file_2, file_3, file_sizes, zero_from }
+import ./helpers/sample { cap, fill, seal_a, seal_b, seal_c }
 
 with Fs, Disk, FileInfo, FileControl = FakeDisk.new()
 

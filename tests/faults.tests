@@ -5,7 +5,9 @@ import system { FakeDisk, FakeLog }
 import tasks
 import ../internal/encoding { encode }
 import ../journal { Entry, InDoubt, Journal, Span }
-import ./helpers { file_sizes, open, removals, replayed, sized }
+import ./helpers/calls { open, removals, replayed }
+import ./helpers/entries { sized }
+import ./helpers/files { file_sizes }
 
 with Fs, Disk, FileInfo, FileControl = FakeDisk.new(), Log = FakeLog.new()
 

@@ -6,9 +6,9 @@ import system { FakeDisk }
 import ../internal/encoding { encode }
 import ../internal/layout { is_before }
 import ../journal { Entry, InDoubt, Journal, Position, Salvaged, Seal, Span }
-import ./helpers { file_sizes, open, passed_over, removals, sized }
-import ./salvage_helpers { salvaged }
-import ./seal_helpers { check }
+import ./helpers/calls { check, open, passed_over, removals, salvaged }
+import ./helpers/entries { sized }
+import ./helpers/files { file_sizes }
 
 with Fs, Disk, FileInfo, FileControl = FakeDisk.new()
 

@@ -4,8 +4,10 @@ import system { FakeDisk }
 import ../internal/encoding { encode }
 import ../internal/layout { file_name, file_number }
 import ../journal { Entry, FileNumber, Journal, MissingFile, Position }
-import ./helpers { file_sizes, open, replayed, sized }
-import ./seal_helpers { cap, check, commit_range, file_1, file_2, fill, numbered, seal_c }
+import ./helpers/calls { check, commit_range, open, replayed }
+import ./helpers/entries { numbered, sized }
+import ./helpers/files { file_1, file_2, file_sizes }
+import ./helpers/sample { cap, fill, seal_c }
 
 with Fs, Disk, FileInfo, FileControl = FakeDisk.new()
 

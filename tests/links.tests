@@ -6,8 +6,10 @@ import io
 import system { FakeDisk }
 import ../internal/layout { file_name }
 import ../journal { BrokenSeal, Entry, FileOverCap, Journal, MissingFile, Position, Seal }
-import ./helpers { open, replayed, sized }
-import ./seal_helpers { cap, commit_range, file_1, file_2, file_3, fill, numbered, seal_b, seal_c }
+import ./helpers/calls { commit_range, open, replayed }
+import ./helpers/entries { numbered, sized }
+import ./helpers/files { file_1, file_2, file_3 }
+import ./helpers/sample { cap, fill, seal_b, seal_c }
 
 with Fs, Disk, FileInfo, FileControl = FakeDisk.new()
 

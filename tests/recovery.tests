@@ -1,7 +1,9 @@
 import system { FakeDisk }
 import ../internal/encoding { encode }
 import ../journal { Damaged, Entry, Position }
-import ./helpers { file_sizes, open, passed_over, replayed, sized }
+import ./helpers/calls { open, passed_over, replayed }
+import ./helpers/entries { sized }
+import ./helpers/files { file_sizes }
 
 with Fs, Disk, FileInfo, FileControl = FakeDisk.new()
 

@@ -3,7 +3,8 @@ import io
 import system { FakeDisk }
 import ../internal/encoding { encode }
 import ../journal { Damaged, Entry, FileNumber, Position, Span, TooLarge }
-import ./helpers { file_sizes, open, passed_over, removals, replayed }
+import ./helpers/calls { open, passed_over, removals, replayed }
+import ./helpers/files { file_sizes }
 
 with Fs, Disk, FileInfo, FileControl = FakeDisk.new()
 

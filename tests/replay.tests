@@ -3,7 +3,8 @@ import io
 import system { FakeDisk }
 import ../internal/encoding { encode }
 import ../journal { Damaged, Entry, MissingFile, Position }
-import ./helpers { open, replayed, sized }
+import ./helpers/calls { open, replayed }
+import ./helpers/entries { sized }
 
 with Fs, Disk, FileInfo, FileControl = FakeDisk.new()
 

@@ -3,9 +3,10 @@ import io
 import system { FakeDisk }
 import ../internal/encoding { encode }
 import ../journal { Damaged, MissingFile, Position, Salvaged, Span }
-import ./helpers { open, sized }
-import ./salvage_helpers { gap, salvaged }
-import ./seal_helpers { cap, commit_range, cut, file_1, file_2, file_3, fill, numbered, zero_from }
+import ./helpers/calls { commit_range, gap, open, salvaged }
+import ./helpers/entries { numbered, sized }
+import ./helpers/files { cut, file_1, file_2, file_3, zero_from }
+import ./helpers/sample { cap, fill }
 
 with Fs, Disk, FileInfo, FileControl = FakeDisk.new()
 

@@ -5,9 +5,9 @@ import system { FakeDisk }
 import ../internal/encoding { encode }
 import ../internal/layout { file_name }
 import ../journal { Damaged, Entry, Position, Salvaged, Span }
-import ./helpers { sized }
-import ./salvage_helpers { gap, quotation, salvaged }
-import ./seal_helpers { file_1 }
+import ./helpers/calls { gap, salvaged }
+import ./helpers/entries { quotation, sized }
+import ./helpers/files { file_1 }
 
 with Fs, Disk, FileInfo, FileControl = FakeDisk.new()
 

@@ -3,8 +3,10 @@
 import system { FakeDisk }
 import ../internal/encoding { encode }
 import ../journal { Journal, Position, Seal, Span }
-import ./helpers { open, removals }
-import ./seal_helpers { commit_range, file_1, file_2, fill, numbered, seal_c }
+import ./helpers/calls { commit_range, open, removals }
+import ./helpers/entries { numbered }
+import ./helpers/files { file_1, file_2 }
+import ./helpers/sample { fill, seal_c }
 
 with Fs, Disk, FileInfo, FileControl = FakeDisk.new()
 

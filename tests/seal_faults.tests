@@ -4,8 +4,10 @@ import system { FakeDisk }
 import tasks
 import ../internal/writing
 import ../journal { InDoubt, Journal, Position, Seal }
-import ./helpers { open, removals, replayed, sized }
-import ./seal_helpers { cap, check, commit_range, file_3, fill, numbered, seal_b, seal_c }
+import ./helpers/calls { check, commit_range, open, removals, replayed }
+import ./helpers/entries { numbered, sized }
+import ./helpers/files { file_3 }
+import ./helpers/sample { cap, fill, seal_b, seal_c }
 
 with Fs, Disk, FileInfo, FileControl = FakeDisk.new()
 

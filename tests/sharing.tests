@@ -5,8 +5,9 @@ import tasks
 import ../internal/encoding { encode }
 import ../internal/writing
 import ../journal { Damaged, Entry, InDoubt, Journal, MissingFile, Position, Salvaged, Span }
-import ./helpers { file_sizes, open, passed_over, removals, replayed, sized }
-import ./salvage_helpers { gap, salvaged }
+import ./helpers/calls { gap, open, passed_over, removals, replayed, salvaged }
+import ./helpers/entries { sized }
+import ./helpers/files { file_sizes }
 
 with Fs, Disk, FileInfo, FileControl = FakeDisk.new()
 

@@ -5,8 +5,8 @@ import sha256
 import system { FakeDisk }
 import ../internal/encoding { encode }
 import ../journal { BrokenSeal, Seal }
-import ./helpers { open }
-import ./seal_helpers { check, numbered }
+import ./helpers/calls { check, open }
+import ./helpers/entries { numbered }
 
 with Fs, Disk, FileInfo, FileControl = FakeDisk.new()
 

@@ -4,8 +4,10 @@ import io
 import system { FakeDisk, FsError }
 import tasks
 import ../journal { InDoubt, Journal, Position }
-import ./helpers { open, replayed, sized }
-import ./seal_helpers { cap, file_1, numbered }
+import ./helpers/calls { open, replayed }
+import ./helpers/entries { numbered, sized }
+import ./helpers/files { file_1 }
+import ./helpers/sample { cap }
 
 with Fs, Disk, FileInfo, FileControl = FakeDisk.new()
 
