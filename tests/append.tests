@@ -6,7 +6,7 @@ import ../journal {
 }
 import ./helpers/calls { open, replayed }
 import ./helpers/entries { sized }
-import ./helpers/files { file_sizes }
+import ./helpers/files { file_sizes, lock_file }
 
 with Fs, Disk, FileInfo, FileControl = FakeDisk.new()
 
@@ -37,7 +37,7 @@ test "each entry reaches the file that its position names, however large the num
   expect audit.append(b) == Position { file: file + 1, offset: 0 }
   note: List<u8> = copy u64(file + 1).be_bytes()[..]
   expect Fs.files
-    == Map.of_pairs([(name, encode(a) + encode(b)), (next_name, encode(b)), ("journal.lock", note)])
+    == Map.of_pairs([(name, encode(a) + encode(b)), (next_name, encode(b)), (lock_file, note)])
   expect replayed(from_file: file) == [a, b, b]
 }
 

@@ -5,7 +5,7 @@ import ../internal/encoding { encode }
 import ../journal { BrokenSeal, Damaged, Entry, MissingFile, NoSeals, Seal, SealOutOfOrder, Span }
 import ./helpers/calls { check, commit_range, open, removals, replayed }
 import ./helpers/entries { numbered }
-import ./helpers/files { cut, file_1, file_2, file_3, file_sizes, zero_from }
+import ./helpers/files { add_bytes, cut, file_1, file_2, file_3, file_sizes, zero_from }
 import ./helpers/sample { cap, fill, seal_a, seal_b, seal_c }
 
 with Fs, Disk, FileInfo, FileControl = FakeDisk.new()
@@ -56,7 +56,7 @@ test "and an entry that's rewritten with fresh checksums" {
 
 test "and one that's moved to the end of the file before" {
   _ = fill()
-  Fs.write_file(file_1, Fs.files[file_1] + encode(numbered(11)))
+  add_bytes(file_1, encode(numbered(11)))
   Fs.files[file_2].remove_range(0, 100)
   expect_only_check_to_notice(seal_b)
 }
@@ -79,7 +79,7 @@ test "and ones that a repair removed, though others have taken their place" {
 
 test "bytes after a file's last entry break the seal that goes on to the next file" {
   _ = fill()
-  Fs.write_file(file_1, Fs.files[file_1] + encode(numbered(11))[..each(1, 50)])
+  add_bytes(file_1, encode(numbered(11))[..each(1, 50)])
   expect check([seal_a]) succeeds
   expect check(all_three) fails BrokenSeal { seal: seal_b }
 }
@@ -110,7 +110,7 @@ test "what's before the start is trusted" {
 
 test "nothing after the last seal matters, and damage before it breaks the seal that it's in" {
   var audit = fill()
-  Fs.write_file(file_3, Fs.files[file_3] + encode(numbered(26))[..50])
+  add_bytes(file_3, encode(numbered(26))[..50])
   files = Fs.files
   expect check(all_three) succeeds
   expect Fs.files == files

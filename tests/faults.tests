@@ -7,7 +7,7 @@ import ../internal/encoding { encode }
 import ../journal { Entry, InDoubt, Journal, Span }
 import ./helpers/calls { open, removals, replayed }
 import ./helpers/entries { sized }
-import ./helpers/files { file_sizes }
+import ./helpers/files { file_1, file_sizes, stored_bytes }
 
 with Fs, Disk, FileInfo, FileControl = FakeDisk.new(), Log = FakeLog.new()
 
@@ -22,12 +22,6 @@ fn try_append(edit audit: Journal, entry: Entry) -> Outcome {
   }
 
   :committed
-}
-
-// This leaves out the lock file's note of the newest file, but not its mark.
-fn stored_bytes() -> Int {
-  note_size = if Fs.files.get("journal.lock")?.size == 8 { 8 } else { 0 }
-  Fs.files.values().sum(bytes => bytes.size) - note_size
 }
 
 test "a full disk leaves nothing of the entry, and the journal works once there's room" {
@@ -227,7 +221,7 @@ test "an entry that a killed writer never synced isn't lost once another follows
 
 // A power cut leaves part of an entry, but it may not leave the mark that goes with it.
 fn leave_unmarked_leftovers() {
-  grants.fake_folder().save("00000001.journal", encode(first) + encode(last)[..39])
+  grants.fake_folder().save(file_1, encode(first) + encode(last)[..39])
 }
 
 test "a repair that fails is done again, so the entry after it survives a power cut" {

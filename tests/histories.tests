@@ -8,7 +8,7 @@ import ../internal/layout { is_before }
 import ../journal { Entry, InDoubt, Journal, Position, Salvaged, Seal, Span }
 import ./helpers/calls { check, open, passed_over, removals, salvaged }
 import ./helpers/entries { sized }
-import ./helpers/files { file_sizes }
+import ./helpers/files { file_1, file_sizes }
 
 with Fs, Disk, FileInfo, FileControl = FakeDisk.new()
 
@@ -138,14 +138,14 @@ test "leftovers on the disk stay or have a record" (length: Length, is_blank: Bo
     copy encode(sized("torn", size + 1))[..size]
   }
 
-  bytes = Fs.files["00000001.journal"] + leftovers
-  Fs.write_file("00000001.journal", bytes)
+  bytes = Fs.files[file_1] + leftovers
+  Fs.write_file(file_1, bytes)
 
   record = Span { file: 1, offset: 100, size }
   for number, step in steps {
     history.apply(step, "{number}")
     history.expect_kept()
-    expect Fs.files["00000001.journal"] == bytes or removals().has(record)
+    expect Fs.files[file_1] == bytes or removals().has(record)
   }
 
   history.take_turn(:one, sized("last", 40), :no_fault)

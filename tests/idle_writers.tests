@@ -6,7 +6,7 @@ import ../internal/layout { file_name, file_number }
 import ../journal { Entry, FileNumber, Journal, MissingFile, Position }
 import ./helpers/calls { check, commit_range, open, replayed }
 import ./helpers/entries { numbered, sized }
-import ./helpers/files { file_1, file_2, file_sizes }
+import ./helpers/files { file_1, file_2, file_sizes, lock_file }
 import ./helpers/sample { cap, fill, seal_c }
 
 with Fs, Disk, FileInfo, FileControl = FakeDisk.new()
@@ -69,13 +69,13 @@ test "a commit that leaves no room for its note succeeds, and leaves nothing to 
   var audit = open(cap)
   Fs.free_bytes = 100 + each(0..8)
   expect audit.append(numbered(1)) == Position { file: 1, offset: 0 }
-  expect Fs.files["journal.lock"] == []
+  expect Fs.files[lock_file] == []
 }
 
 test "a note that a power cut has left old or garbled doesn't mislead a writer" {
   _ = fill()
   _ = move_away(file_2)
-  Fs.write_file("journal.lock", u64(each(0, 1, 2, 4, (1 << 63) - 1)).be_bytes())
+  Fs.write_file(lock_file, u64(each(0, 1, 2, 4, (1 << 63) - 1)).be_bytes())
   var audit = open(cap)
   expect audit.append(numbered(26)) == Position { file: 3, offset: 500 }
 }
@@ -141,7 +141,7 @@ test "a commit goes after every entry in the folder, and changes no other file" 
       :commit_by_older_version(length) => {
         name = file_name(place_for(length).file)
         Fs.write_file(name, (Fs.files.get(name) else []) + encode(sized("a", length.size)))
-        Fs.write_file("journal.lock", [])
+        Fs.write_file(lock_file, [])
       }
       :reopen(writer) => writers[Int(writer)] = open(small_cap)
       :move_away(file) => if file < newest() and Fs.files.has(file_name(file)) {
@@ -153,7 +153,7 @@ test "a commit goes after every entry in the folder, and changes no other file" 
       :start_next_by_hand => if Fs.files.get(file_name(newest())) is some([_, ..]) {
         Fs.write_file(file_name(newest() + 1), [])
       }
-      :remove_lock => _ = Fs.files.swap_remove("journal.lock")
+      :remove_lock => _ = Fs.files.swap_remove(lock_file)
     }
   }
 

@@ -8,7 +8,7 @@ import ../internal/layout { file_name }
 import ../journal { BrokenSeal, Entry, FileOverCap, Journal, MissingFile, Position, Seal }
 import ./helpers/calls { commit_range, open, replayed }
 import ./helpers/entries { numbered, sized }
-import ./helpers/files { file_1, file_2, file_3 }
+import ./helpers/files { add_bytes, cut, file_1, file_2, file_3 }
 import ./helpers/sample { cap, fill, seal_b, seal_c }
 
 with Fs, Disk, FileInfo, FileControl = FakeDisk.new()
@@ -21,18 +21,12 @@ fn link_to(name: Str, target: Str) {
   }
 }
 
-fn cut_to(name: Str, size: Size) {
-  folder = grants.fake_folder()
-  if not folder.readable.exists(name) { return }
-  folder.with_open(name, file => file.resize(min(size, file.size())))
-}
-
 test "a seal whose file is a link is sound, until the file that it leads to is cut" {
   audit = fill()
   link_to(file_2, "2026/{file_2}")
   expect audit.seal(seal_b) == seal_c
 
-  cut_to(file_2, 400)
+  cut(file_2, 400)
   expect audit.seal(seal_b) fails BrokenSeal { seal: seal_b }
 }
 
@@ -100,7 +94,7 @@ test "a link that leaves the folder is denied to whatever needs its file" {
 
 test "so is the repair of a linked file" {
   var audit = fill()
-  Fs.write_file(file_3, Fs.files[file_3] + "AUD1".bytes)
+  add_bytes(file_3, "AUD1")
   link_to(file_3, "2026/{file_3}")
   expect audit.append(numbered(26)) fails io.Error { reason: :denied, .. }
   expect open(cap) fails io.Error { reason: :denied, .. }
@@ -136,7 +130,9 @@ fn answers(steps: Steps, makes_links: Bool) -> List<Text> {
         said.push("{earlier}")
       }
       :open_with_room_for(entries) => _ = Journal.open(grants.fake_folder(), entries * 40)
-      :cut(file, entries) => cut_to(file_name(file), entries * 40)
+      :cut(file, entries) => if grants.fake_folder().readable.exists(file_name(file)) {
+        cut(file_name(file), entries * 40)
+      }
       :link(file, entries) => if makes_links {
         link_to(file_name(file), "{file}".repeat(max(1, entries * 40)))
       }

@@ -3,30 +3,24 @@ import ../internal/encoding { encode }
 import ../journal { Damaged, Entry, Position }
 import ./helpers/calls { open, passed_over, replayed }
 import ./helpers/entries { sized }
-import ./helpers/files { file_sizes }
+import ./helpers/files { file_1, file_2, file_sizes, zero_from, zeroed }
 
 with Fs, Disk, FileInfo, FileControl = FakeDisk.new()
 
-const first_file = "00000001.journal"
 const a = sized("a", 40)
 const b = sized("b", 60)
 
-fn zeroed(take bytes: List<u8>, from: Size, to: Size) -> List<u8> {
-  for edit byte in bytes[from..min(to, bytes.size)] { byte = 0 }
-  bytes
-}
-
 // Expects both readers and an open to report the damage, and to leave the file as it is.
 fn expect_damage(bytes: [u8], offset: Size) {
-  Fs.write_file(first_file, bytes)
+  Fs.write_file(file_1, bytes)
   expect replayed() fails Damaged { at: Position { file: 1, offset } }
   expect passed_over() fails Damaged { at: Position { file: 1, offset } }
   expect open(4000) fails Damaged { at: Position { file: 1, offset } }
-  expect Fs.files[first_file] == bytes
+  expect Fs.files[file_1] == bytes
 }
 
 test "an entry that a crash cut short is skipped by a reader, and removed by the next writer" {
-  Fs.write_file(first_file, encode(a) + encode(b)[..each(0..60)])
+  Fs.write_file(file_1, encode(a) + encode(b)[..each(0..60)])
   expect replayed() == [a]
 
   var audit = open(100)
@@ -41,10 +35,10 @@ test "so is an entry that has lost a sector, wherever its header lies" {
   if sector + 512 <= journal.encoded_size(kept) { return }
 
   bytes = encode(kept) + encode(sized("torn", 1600))
-  Fs.write_file(first_file, zeroed(bytes, max(sector, journal.encoded_size(kept)), sector + 512))
+  Fs.write_file(file_1, zeroed(bytes, max(sector, journal.encoded_size(kept)), sector + 512))
   expect replayed() == [kept]
   _ = open(4000)
-  expect Fs.files[first_file] == encode(kept)
+  expect Fs.files[file_1] == encode(kept)
 }
 
 test "a changed byte isn't taken for a crash, even in the last entry" {
@@ -88,17 +82,17 @@ test "zeros that end either checksum don't excuse a change in an earlier sector"
 
 test "a lost sector is still taken for a crash if it held just the end of a checksum" {
   kept = sized("kept", 512 - each(32, 60) + each(1..=5))
-  Fs.write_file(first_file, zeroed(encode(kept) + encode(b), 512, 1024))
+  Fs.write_file(file_1, zeroed(encode(kept) + encode(b), 512, 1024))
   expect replayed() == [kept]
   _ = open(4000)
-  expect Fs.files[first_file] == encode(kept)
+  expect Fs.files[file_1] == encode(kept)
 }
 
 // A crash could have left the very same bytes.
 test "a changed byte is taken for a crash if it leaves a sector blank, or the text fills one" {
   nuls = Entry { actor: "ann", change: "\0".repeat(1024), time: Moment.epoch() }
   (entry, changed) = each((sized("a", 513), 512), (nuls, 32))
-  Fs.write_file(first_file, zeroed(encode(entry), changed, changed + 1))
+  Fs.write_file(file_1, zeroed(encode(entry), changed, changed + 1))
   expect replayed() == []
 }
 
@@ -108,7 +102,7 @@ test "zeros from an entry's start to the file's end are taken for a crash, whate
   for _ in 0..100 { _ = audit.append(sized("a", 64)) }
 
   kept = each(0, 64)
-  Fs.write_file(first_file, zeroed(Fs.files[first_file], kept * 64, 6400))
+  zero_from(file_1, kept * 64)
   expect replayed().size == kept
   _ = open(8000)
   expect file_sizes() == [kept * 64]
@@ -154,24 +148,24 @@ test "even if it's too short for a header, or is followed by a blank sector" {
 test "a writer that's open doesn't notice damage, and no replay reaches what it commits after it" {
   var audit = open(4000)
   _ = audit.append(a)
-  Fs.files[first_file][33] ^= 1
+  Fs.files[file_1][33] ^= 1
   expect audit.append(b) == Position { file: 1, offset: 40 }
   expect replayed() fails Damaged { at: Position { file: 1, offset: 0 } }
 }
 
 test "an empty file with the next number lets a damaged journal go on" {
   expect_damage(encode(a)[1..] + encode(b), 0)
-  Fs.write_file("00000002.journal", [])
+  Fs.write_file(file_2, [])
   var audit = open(4000)
   _ = audit.append(b)
   expect replayed(from_file: 2) == [b]
 }
 
 test "only the newest file may be empty or end in an unfinished entry" {
-  Fs.write_file("00000002.journal", encode(a))
-  Fs.write_file(first_file, encode(a) + encode(b)[..59])
+  Fs.write_file(file_2, encode(a))
+  Fs.write_file(file_1, encode(a) + encode(b)[..59])
   expect replayed() fails Damaged { at: Position { file: 1, offset: 40 } }
-  Fs.write_file(first_file, [])
+  Fs.write_file(file_1, [])
   expect replayed() fails Damaged { at: Position { file: 1, offset: 0 } }
 }
 

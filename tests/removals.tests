@@ -4,15 +4,13 @@ import system { FakeDisk }
 import ../internal/encoding { encode }
 import ../journal { Damaged, Entry, FileNumber, Position, Span, TooLarge }
 import ./helpers/calls { open, passed_over, removals, replayed }
-import ./helpers/files { file_sizes }
+import ./helpers/entries { numbered }
+import ./helpers/files { add_bytes, file_1, file_2, file_3, file_sizes, leave_mark, zero_from }
 
 with Fs, Disk, FileInfo, FileControl = FakeDisk.new()
 
 const cap = 1_000_000
-const first_file = "00000001.journal"
-
-// This takes 100 bytes.
-const entry = Entry { actor: "ann", change: "x".repeat(61), time: Moment.epoch() }
+const entry = numbered(0)
 
 fn span(file: FileNumber, offset: Size, size: Size) -> Span { Span { file, offset, size } }
 
@@ -22,18 +20,11 @@ fn commit_times(count: Size) {
 }
 
 // Adds the start of an entry to the first file, as a writer that crashed would have.
-fn crash_after(size: Size) {
-  Fs.write_file(first_file, Fs.files[first_file] + encode(entry)[..size])
-}
-
-// Commits 100 entries, and then overwrites their file with zeros from `offset` to its end.
-fn commit_and_zero_from(offset: Size) {
-  commit_times(100)
-  Fs.write_file(first_file, Fs.files[first_file][..offset] + List.filled(10_000 - offset, u8(0)))
-}
+fn crash_after(size: Size) { add_bytes(file_1, encode(entry)[..size]) }
 
 test "an auditor can ask what a replay passes over, and that changes nothing" {
-  commit_and_zero_from(4000)
+  commit_times(100)
+  zero_from(file_1, 4000)
   (files, changes) = (Fs.files, Fs.changes_tried)
   expect replayed().size == 40
   expect passed_over() == span(1, 4000, 6000)
@@ -47,26 +38,26 @@ test "an auditor can ask what a replay passes over, and that changes nothing" {
 
 test "nothing is passed over in an empty folder, an empty file or a sound one" {
   expect passed_over() is none
-  Fs.write_file(first_file, [])
+  Fs.write_file(file_1, [])
   expect passed_over() is none
   commit_times(2)
   expect passed_over() is none
 }
 
 test "what's passed over is in the newest file, whatever has become of the others" {
-  Fs.write_file("00000002.journal", "damaged")
-  Fs.write_file("00000003.journal", encode(entry) + encode(entry)[..1])
+  Fs.write_file(file_2, "damaged")
+  Fs.write_file(file_3, encode(entry) + encode(entry)[..1])
   expect passed_over() == span(3, 100, 1)
 }
 
 test "all of it is counted, even if it takes several reads" {
   size = each(65_435, 65_436, 65_536, 200_000)
-  Fs.write_file(first_file, encode(entry) + List.filled(size, u8(0)))
+  Fs.write_file(file_1, encode(entry) + List.filled(size, u8(0)))
   expect passed_over() == span(1, 100, size)
 }
 
 test "a disk error doesn't pass for nothing being passed over" {
-  Fs.write_file(first_file, encode(entry)[..50])
+  Fs.write_file(file_1, encode(entry)[..50])
   Fs.failing_calls = [each(0..12)]
   answer = passed_over() catch io.Error(_) { return }
   expect answer == span(1, 0, 50)
@@ -89,7 +80,8 @@ test "a disk error doesn't pass for there being no records" {
 }
 
 test "an open that removes committed entries leaves a record, which later ones keep" {
-  commit_and_zero_from(4000)
+  commit_times(100)
+  zero_from(file_1, 4000)
   var audit = open(cap)
   expect removals() == [span(1, 4000, 6000)]
   expect audit.append(entry) == Position { file: 1, offset: 4000 }
@@ -100,7 +92,8 @@ test "an open that removes committed entries leaves a record, which later ones k
 }
 
 test "so does one that removes all of a file's" {
-  commit_and_zero_from(0)
+  commit_times(100)
+  zero_from(file_1, 0)
   _ = open(cap)
   expect replayed() == []
   expect removals() == [span(1, 0, 10_000)]
@@ -109,7 +102,7 @@ test "so does one that removes all of a file's" {
 test "the bytes that are removed aren't kept" {
   var audit = open(2000)
   _ = audit.append(Entry { ..entry, change: "x".repeat(100) + "\0".repeat(1100) })
-  Fs.files[first_file][60] ^= 1
+  Fs.files[file_1][60] ^= 1
   _ = open(cap)
   expect removals() == [span(1, 0, 1239)]
   expect Fs.files.values().all(bytes => bytes.is_empty())
@@ -159,7 +152,7 @@ test "there's no record of an append that's abandoned, refused, taken back or le
 
   // The crash may also leave the mark, and then there's a repair.
   crash_after(100)
-  if each(false, true) { Fs.write_file("journal.lock", [0]) }
+  if each(false, true) { leave_mark() }
   _ = open(1000)
   expect replayed() == [entry, entry]
   expect removals() == []
@@ -167,7 +160,7 @@ test "there's no record of an append that's abandoned, refused, taken back or le
 
 test "nor of damage, which is reported and stays" {
   commit_times(3)
-  Fs.files[first_file][60] ^= 1
+  Fs.files[file_1][60] ^= 1
   expect open(cap) fails Damaged { at: Position { file: 1, offset: 0 } }
   expect passed_over() fails Damaged { at: Position { file: 1, offset: 0 } }
   expect file_sizes() == [300]
@@ -212,7 +205,7 @@ const max_changes = 20
 
 // This is quicker than committing the entries, for the tests that try every step.
 fn leave_zeroed_file() {
-  Fs.write_file(first_file, encode(entry).repeat(40) + List.filled(6000, u8(0)))
+  Fs.write_file(file_1, encode(entry).repeat(40) + List.filled(6000, u8(0)))
 }
 
 fn expect_bytes_or_record() {

@@ -5,6 +5,7 @@ import ../internal/encoding { encode }
 import ../journal { Damaged, Entry, MissingFile, Position }
 import ./helpers/calls { open, replayed }
 import ./helpers/entries { sized }
+import ./helpers/files { file_1, file_2 }
 
 with Fs, Disk, FileInfo, FileControl = FakeDisk.new()
 
@@ -19,8 +20,8 @@ fn put(name: Str, entries: [Entry]) {
 test "an empty folder has no entries" { expect replayed() == [] }
 
 test "entries come back in order, with their positions, and other files are ignored" {
-  put("00000002.journal", [c])
-  put("00000001.journal", [a, b])
+  put(file_2, [c])
+  put(file_1, [a, b])
   Fs.write_file("README", "not a journal file")
 
   var seen = List<(Entry, Int, Int)>()
@@ -39,13 +40,13 @@ test "files are in the order of their numbers, even when those outgrow their pad
 
 test "an entry may be larger than one read, or end exactly where one does" {
   entries = [a, sized("large", each(65_495, 65_496, 65_497, 65_536, 200_000)), b]
-  put("00000001.journal", entries)
+  put(file_1, entries)
   expect replayed() == entries
 }
 
 test "a missing file is reported, unless the replay starts after it" {
   expect replayed(from_file: 2) fails MissingFile { file: 2 }
-  put("00000002.journal", [a])
+  put(file_2, [a])
   put("00000004.journal", [c])
   expect replayed() fails MissingFile { file: 1 }
   expect replayed(from_file: 2) fails MissingFile { file: 3 }
@@ -68,14 +69,14 @@ test "a changed byte is reported at its entry, wherever it is" {
   var bytes = encode(a) + encode(b)
   changed = each(0..90)
   bytes[changed] ^= 1
-  Fs.write_file("00000001.journal", bytes)
+  Fs.write_file(file_1, bytes)
   offset = if changed < 40 { 0 } else { 40 }
   expect replayed() fails Damaged { at: Position { file: 1, offset } }
 }
 
 test "whichever call of a replay fails, it doesn't pass for the end of the journal" {
-  put("00000001.journal", [a, sized("large", 70_000)])
-  put("00000002.journal", [c])
+  put(file_1, [a, sized("large", 70_000)])
+  put(file_2, [c])
   Fs.failing_calls = [each(0..30)]
   entries = replayed() catch io.Error(_) { return }
   expect entries == [a, sized("large", 70_000), c]
@@ -84,7 +85,7 @@ test "whichever call of a replay fails, it doesn't pass for the end of the journ
 data Found { actor: Text }
 
 test "a replay stops when its visitor fails" {
-  put("00000001.journal", [a, b])
+  put(file_1, [a, b])
   folder = grants.fake_folder()
   expect journal.replay(folder.readable, (entry, _) => fail Found {
     actor: entry.actor,

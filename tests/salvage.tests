@@ -5,7 +5,7 @@ import ../internal/encoding { encode }
 import ../journal { Damaged, MissingFile, Position, Salvaged, Span }
 import ./helpers/calls { commit_range, gap, open, salvaged }
 import ./helpers/entries { numbered, sized }
-import ./helpers/files { cut, file_1, file_2, file_3, zero_from }
+import ./helpers/files { add_bytes, cut, file_1, file_2, file_3, zero_from }
 import ./helpers/sample { cap, fill }
 
 with Fs, Disk, FileInfo, FileControl = FakeDisk.new()
@@ -101,7 +101,7 @@ test "an empty file before the newest is a gap of no bytes" {
 
 test "what a crash left is a gap, until an open removes it" {
   _ = fill()
-  Fs.write_file(file_3, Fs.files[file_3] + encode(numbered(26))[..50])
+  add_bytes(file_3, encode(numbered(26))[..50])
   before = Fs.files
   expect salvaged() == entries(1, 25) + gap(3, 500, 50)
   expect Fs.files == before

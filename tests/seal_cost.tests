@@ -5,7 +5,7 @@ import ../internal/encoding { encode }
 import ../journal { Journal, Position, Seal, Span }
 import ./helpers/calls { commit_range, open, removals }
 import ./helpers/entries { numbered }
-import ./helpers/files { file_1, file_2 }
+import ./helpers/files { add_bytes, file_1, file_2 }
 import ./helpers/sample { fill, seal_c }
 
 with Fs, Disk, FileInfo, FileControl = FakeDisk.new()
@@ -41,7 +41,7 @@ test "a writer that only seals doesn't read the whole file each time" {
 
   expect seal == sealer.seal()
 
-  Fs.write_file(newest, Fs.files[newest] + encode(numbered(21))[..50])
+  add_bytes(newest, encode(numbered(21))[..50])
   expect sealer.seal(seal) == seal
   expect removals() == [Span { file, offset: 102_000, size: 50 }]
   expect Fs.files[newest].size == 102_000

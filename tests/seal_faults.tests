@@ -6,7 +6,7 @@ import ../internal/writing
 import ../journal { InDoubt, Journal, Position, Seal }
 import ./helpers/calls { check, commit_range, open, removals, replayed }
 import ./helpers/entries { numbered, sized }
-import ./helpers/files { file_3 }
+import ./helpers/files { add_bytes, file_3 }
 import ./helpers/sample { cap, fill, seal_b, seal_c }
 
 with Fs, Disk, FileInfo, FileControl = FakeDisk.new()
@@ -104,7 +104,7 @@ test "an entry in doubt is on the disk by the time that a seal covers it" {
 
 test "whichever call of a sealing fails, it reports a disk error or gives the right seal" {
   audit = fill()
-  Fs.write_file(file_3, Fs.files[file_3] + "AUD1".bytes)
+  add_bytes(file_3, "AUD1")
   Fs.failing_calls = [each(0..90)]
   expect (audit.seal() catch io.Error(_) { seal_c }) == seal_c
 

@@ -5,7 +5,7 @@ import ../internal/sealing { go_on }
 import ../journal { BrokenSeal, Damaged, MissingFile, Position, Seal, Span }
 import ./helpers/calls { check, commit_range, open, removals }
 import ./helpers/entries { numbered, sized }
-import ./helpers/files { cut, file_1, file_2, file_3, file_sizes, zero_from }
+import ./helpers/files { add_bytes, cut, file_1, file_2, file_3, file_sizes, leave_mark, zero_from }
 import ./helpers/sample { cap, fill, seal_a, seal_b, seal_c }
 
 with Fs, Disk, FileInfo, FileControl = FakeDisk.new()
@@ -103,7 +103,7 @@ test "an earlier seal is broken once a repair has removed its entries" {
 
   // The repair is either an open's, or the sealing's own, which the mark of a crash calls for.
   is_reopened = each(false, true)
-  if not is_reopened { Fs.write_file("journal.lock", [0]) }
+  if not is_reopened { leave_mark() }
   audit = if is_reopened { open(cap) } else { idle }
   expect audit.seal(seal_c) fails BrokenSeal { seal: seal_c }
   expect removals() == [Span { file: 3, offset: 200, size: 300 }]
@@ -129,7 +129,7 @@ test "so is one whose count can't go any higher" {
 
 test "sealing first settles an interrupted append, with a record of any removal" {
   audit = fill()
-  Fs.write_file(file_3, Fs.files[file_3] + encode(numbered(26))[..50])
+  add_bytes(file_3, encode(numbered(26))[..50])
   expect audit.seal() == seal_c
   expect removals() == [Span { file: 3, offset: 500, size: 50 }]
   expect file_sizes() == [1000, 1000, 500]

@@ -7,7 +7,7 @@ import ../internal/writing
 import ../journal { Damaged, Entry, InDoubt, Journal, MissingFile, Position, Salvaged, Span }
 import ./helpers/calls { gap, open, passed_over, removals, replayed, salvaged }
 import ./helpers/entries { sized }
-import ./helpers/files { file_sizes }
+import ./helpers/files { file_1, file_2, file_sizes, leave_mark }
 
 with Fs, Disk, FileInfo, FileControl = FakeDisk.new()
 
@@ -27,7 +27,7 @@ test "a writer carries on after the entries and the rollovers of another" {
 test "a writer removes what another left when it crashed, even if it then rolls over" {
   var audit = open(100)
   _ = audit.append(a)
-  Fs.write_file("00000001.journal", encode(a) + encode(b)[..50])
+  Fs.write_file(file_1, encode(a) + encode(b)[..50])
   _ = audit.append(sized("large", 100))
   expect file_sizes() == [40, 100]
 }
@@ -50,7 +50,7 @@ test "the oldest files may be archived while writers are open" {
   var one = open(100), other = open(100)
   _ = one.append(b)
   for _ in 0..2 { _ = other.append(b) }
-  for name in ["00000001.journal", "00000002.journal"] { grants.fake_folder().remove(name) }
+  for name in [file_1, file_2] { grants.fake_folder().remove(name) }
   expect one.append(a) == Position { file: 3, offset: 60 }
   expect replayed(from_file: 3) == [b, a]
 }
@@ -65,7 +65,7 @@ Archiver is Fs {
     answer = Fs.stat_path(at)
     @looks_left -= 1
     if @looks_left == 0 {
-      for name in ["00000001.journal", "00000002.journal"] { _ = Fs.files.swap_remove(name) }
+      for name in [file_1, file_2] { _ = Fs.files.swap_remove(name) }
     }
 
     answer
@@ -86,12 +86,12 @@ test "and even in the middle of a commit, by a writer that still takes one of th
 test "a writer notices if its newest file has been cut or removed" {
   var audit = open(100)
   for entry in [b, b, a] { _ = audit.append(entry) }
-  Fs.write_file("00000002.journal", encode(b))
+  Fs.write_file(file_2, encode(b))
   expect audit.append(a) fails Damaged { at: Position { file: 2, offset: 60 } }
-  grants.fake_folder().remove("00000002.journal")
+  grants.fake_folder().remove(file_2)
   expect audit.append(a) fails MissingFile { file: 2 }
   expect file_sizes() == [60]
-  grants.fake_folder().remove("00000001.journal")
+  grants.fake_folder().remove(file_1)
   expect audit.append(a) fails MissingFile { file: 2 }
 }
 
@@ -100,7 +100,7 @@ test "a writer doesn't cut into an entry that has taken the place of its own las
   _ = one.append(sized("damaged", 513))
 
   // This passes for a crash, so the other writer removes the entry. Its own ends later.
-  Fs.files["00000001.journal"][512] = 0
+  Fs.files[file_1][512] = 0
   var other = open(4000)
   size = each(514, 521, 600)
 
@@ -118,12 +118,12 @@ test "a writer that has to repair reports damage to its own entries, and leaves 
 
   // To any other writer, the second of these changes would pass for a crash.
   (changed, offset) = each((0, 0), (512, 40))
-  Fs.files["00000001.journal"][changed] = 0
-  Fs.write_file("journal.lock", [0])
-  damaged = Fs.files["00000001.journal"]
+  Fs.files[file_1][changed] = 0
+  leave_mark()
+  damaged = Fs.files[file_1]
 
   expect audit.append(b) fails Damaged { at: Position { file: 1, offset } }
-  expect Fs.files["00000001.journal"] == damaged
+  expect Fs.files[file_1] == damaged
 }
 
 fn append_when_free(entry: Entry) {
@@ -161,7 +161,7 @@ test "writers and a reader that run at the same time lose and repeat nothing" {
 }
 
 test "an auditor beside writers that meet leftovers sees those, or else their record" {
-  Fs.write_file("00000001.journal", encode(a) + encode(b)[..50])
+  Fs.write_file(file_1, encode(a) + encode(b)[..50])
   leftovers = Span { file: 1, offset: 40, size: 50 }
   (_, sightings) = simulate(
     only: [],
@@ -246,8 +246,8 @@ test "wherever a file's end is replaced, a salvage gives the journal as it was b
   torn = encode(sized("torn", lost_size + 1))[..lost_size]
   match each(0..3) {
     0 => leave_in_doubt(edit audit, lost)
-    1 => Fs.files["00000001.journal"].extend(torn)
-    else => Fs.files["00000001.journal"].grow_by(lost_size, 0)
+    1 => Fs.files[file_1].extend(torn)
+    else => Fs.files[file_1].grow_by(lost_size, 0)
   }
 
   before = salvaged()
@@ -259,15 +259,15 @@ test "a salvage has the entries that an open writer has committed after damage" 
   var audit = open(1000)
   _ = audit.append(a)
   changed = each(0, 39)
-  Fs.files["00000001.journal"][changed] ^= 1
+  Fs.files[file_1][changed] ^= 1
   at = audit.append(b)
   expect salvaged() == gap(1, 0, 40) + [:entry(b, at)]
 }
 
 test "a salvage beside writers finds the damage that's there, and skips no entry" {
-  Fs.write_file("00000001.journal", encode(a) + encode(b))
-  Fs.files["00000001.journal"][19] ^= 1
-  Fs.write_file("00000002.journal", [])
+  Fs.write_file(file_1, encode(a) + encode(b))
+  Fs.files[file_1][19] ^= 1
+  Fs.write_file(file_2, [])
   (_, seen) = simulate(
     only: [],
     () => tasks.all(

@@ -6,7 +6,7 @@ import tasks
 import ../journal { InDoubt, Journal, Position }
 import ./helpers/calls { open, replayed }
 import ./helpers/entries { numbered, sized }
-import ./helpers/files { file_1 }
+import ./helpers/files { add_bytes, file_1, leave_mark }
 import ./helpers/sample { cap }
 
 with Fs, Disk, FileInfo, FileControl = FakeDisk.new()
@@ -98,8 +98,8 @@ test "whenever a call is stopped on a sound disk, it succeeds, or is busy or can
   var audit = with_one_entry()
   match each(0..3) {
     0 => {}
-    1 => Fs.write_file("journal.lock", [0])
-    else => Fs.write_file(file_1, Fs.files[file_1] + "AUD1".bytes)
+    1 => leave_mark()
+    else => add_bytes(file_1, "AUD1")
   }
 
   (call, syncs) = (each(Call.all), each(0..=max_syncs))
@@ -120,7 +120,7 @@ test "whenever a call is stopped on a sound disk, it succeeds, or is busy or can
 
 test "so it is if any other wait is the slow one" {
   var audit = with_one_entry()
-  Fs.write_file(file_1, Fs.files[file_1] + "AUD1".bytes)
+  add_bytes(file_1, "AUD1")
   (call, start) = (each(Call.all), Clock.monotonic())
   simulate(only: [:slow], () => tasks.limit_waits(50ms, () => make(call, edit audit))) catch e {
     if e is InDoubt(doubt) {
@@ -134,7 +134,7 @@ test "so it is if any other wait is the slow one" {
 
 test "such as the one in which a repair's copy replaces the file" {
   audit = with_one_entry()
-  Fs.write_file("journal.lock", [0])
+  leave_mark()
   expect simulate(replay: "slow(Disk.publish, 1, 1s)", () => {
     tasks.limit_waits(500ms, () => audit.seal())
   }) fails io.Error { reason: :busy, .. }
