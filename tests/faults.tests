@@ -7,6 +7,7 @@ import ../internal/encoding { encode }
 import ../journal { Entry, InDoubt, Journal, Span }
 import ./helpers/calls { open, removals, replayed }
 import ./helpers/entries { sized }
+import ./helpers/faults { leave_in_doubt, set_fault }
 import ./helpers/files { file_1, file_sizes, stored_bytes }
 
 with Fs, Disk, FileInfo, FileControl = FakeDisk.new(), Log = FakeLog.new()
@@ -89,10 +90,10 @@ test "an open that can't check the folder's limit fails" {
 test "a write that can't be taken back is in doubt, until the next commit settles it" {
   var audit = open(2000)
   _ = audit.append(first)
-  Fs.failing_changes = [each(0..4), 0]
+  set_fault(:changes(each(0..4)))
   entry = sized("entry", 900)
   outcome = try_append(edit audit, entry)
-  Fs.failing_changes = []
+  set_fault(:no_fault)
 
   _ = audit.append(last)
   kept = replayed()
@@ -118,10 +119,9 @@ test "entries that follow one in doubt survive a power cut" {
 
   // The bytes of this entry read back, but a later sync would never save them.
   doubtful = sized("doubtful", 5000)
-  Fs.failing_syncs = 1
-  Fs.failing_changes = [each(0..6), 0]
+  set_fault(:sync_then_changes(each(0..6)))
   _ = try_append(edit audit, doubtful)
-  (Fs.failing_syncs, Fs.failing_changes) = (0, [])
+  set_fault(:no_fault)
 
   if each(false, true) { audit = open(8000) }
   _ = audit.append(last)
@@ -165,10 +165,9 @@ test "they also survive if its bytes stop reading back in the middle of the repa
   _ = audit.append(first)
 
   doubtful = sized("doubtful", 5000)
-  Fs.failing_syncs = 1
-  Fs.failing_changes = [each(0..6), 0]
+  set_fault(:sync_then_changes(each(0..6)))
   _ = try_append(edit audit, doubtful)
-  (Fs.failing_syncs, Fs.failing_changes) = (0, [])
+  set_fault(:no_fault)
 
   with Disk = ShortOfMemory { reads_left: each(0..8) } {
     if each(false, true) { audit = open(8000) }
@@ -186,9 +185,7 @@ test "an entry in doubt has a record exactly if the repair removes it, however l
   _ = audit.append(first)
 
   doubtful = sized("doubtful", 5000)
-  (Fs.failing_syncs, Fs.failing_changes) = (1, [3, 0])
-  expect audit.append(doubtful) fails InDoubt { .. }
-  (Fs.failing_syncs, Fs.failing_changes) = (0, [])
+  leave_in_doubt(edit audit, doubtful)
   expect replayed() == [first, doubtful] and removals() == []
 
   with Disk = ShortOfMemory { reads_left: each(0..8) } {

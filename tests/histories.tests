@@ -8,6 +8,7 @@ import ../internal/layout { is_before }
 import ../journal { Entry, InDoubt, Journal, Position, Salvaged, Seal, Span }
 import ./helpers/calls { check, open, passed_over, removals, salvaged }
 import ./helpers/entries { sized }
+import ./helpers/faults { Fault, set_fault }
 import ./helpers/files { file_1, file_sizes }
 
 with Fs, Disk, FileInfo, FileControl = FakeDisk.new()
@@ -15,8 +16,7 @@ with Fs, Disk, FileInfo, FileControl = FakeDisk.new()
 const cap = 9000
 
 type Writer = one | other
-type Count = Int where 0 <= it < 16
-type CallCount = Int where 0 <= it < 64
+type Seed = Int where 0 <= it < 16
 
 // A large entry reaches a block of its own, which a failed sync loses.
 table Length | size: Size {
@@ -25,27 +25,14 @@ table Length | size: Size {
   large      | 4400
 }
 
-type Fault = no_fault | call(CallCount) | changes(Count) | sync_then_changes(Count) | power(Count)
-
 type Step =
   | append(Writer, Length, Fault)
   | seal(Writer, Fault)
   | quit(Writer)
-  | power_cut(Count)
+  | power_cut(Seed)
   | drop_cache
 
 type Steps = List<Step> where it.size <= 24
-
-fn set_fault(fault: Fault) {
-  (Fs.failing_calls, Fs.failing_changes, Fs.failing_syncs, Fs.power_loss_after) = ([], [], 0, -1)
-  match fault {
-    :no_fault => {}
-    :call(count) => Fs.failing_calls = [count]
-    :changes(count) => Fs.failing_changes = [count, 0]
-    :sync_then_changes(count) => (Fs.failing_syncs, Fs.failing_changes) = (1, [count, 0])
-    :power(count) => Fs.power_loss_after = count
-  }
-}
 
 // A replay is judged by nothing but what the writers were told.
 type History {

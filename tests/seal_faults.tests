@@ -3,9 +3,10 @@ import io
 import system { FakeDisk }
 import tasks
 import ../internal/writing
-import ../journal { InDoubt, Journal, Position, Seal }
-import ./helpers/calls { check, commit_range, open, removals, replayed }
+import ../journal { Journal, Position, Seal }
+import ./helpers/calls { check, commit_range, open, removals, replayed, when_free }
 import ./helpers/entries { numbered, sized }
+import ./helpers/faults { leave_in_doubt, set_fault }
 import ./helpers/files { add_bytes, file_3 }
 import ./helpers/sample { cap, fill, seal_b, seal_c }
 
@@ -33,16 +34,12 @@ Sealer is Disk {
 fn Sealer.try_to_seal(edit self) {
   if Fs.has_snapshot() { return }
   faults = (Fs.failing_calls, Fs.failing_changes, Fs.failing_syncs, Fs.snapshot_at)
-  stop_faults()
+  set_fault(:no_fault)
   @given.push(@other.seal(seal_b)) catch e {
     if e is not io.Error { reason: :busy, .. } { panic("the sealing failed: {e}") }
   }
 
   (Fs.failing_calls, Fs.failing_changes, Fs.failing_syncs, Fs.snapshot_at) = faults
-}
-
-fn stop_faults() {
-  (Fs.failing_calls, Fs.failing_changes, Fs.failing_syncs, Fs.snapshot_at) = ([], [], 0, -1)
 }
 
 fn expect_seals_to_last(sealer: Sealer) {
@@ -69,16 +66,16 @@ test "a commit has no more steps than these tests interrupt" {
 test "whichever step of a commit fails, each seal that another writer was given lasts" {
   var audit = fill(), sealer = Sealer { other: open(cap) }
   match each(0..3) {
-    0 => Fs.failing_calls = [each(0..max_calls)]
-    1 => Fs.failing_changes = [each(0..max_changes), 0]
-    else => (Fs.failing_syncs, Fs.failing_changes) = (1, [each(0..max_changes), 0])
+    0 => set_fault(:call(each(0..max_calls)))
+    1 => set_fault(:changes(each(0..max_changes)))
+    else => set_fault(:sync_then_changes(each(0..max_changes)))
   }
 
   with Disk = edit sealer {
     _ = audit.append(numbered(26)) catch _ {}
   }
 
-  stop_faults()
+  set_fault(:no_fault)
   expect_seals_to_last(sealer)
 }
 
@@ -92,9 +89,7 @@ test "so it does wherever the commit crashes" {
 test "an entry in doubt is on the disk by the time that a seal covers it" {
   var audit = open(8000)
   _ = audit.append(sized("first", 700))
-  (Fs.failing_syncs, Fs.failing_changes) = (1, [3, 0])
-  expect audit.append(sized("doubtful", 5000)) fails InDoubt { .. }
-  stop_faults()
+  leave_in_doubt(edit audit, sized("doubtful", 5000))
 
   seal = audit.seal()
   Disk.restart(each(0..3))
@@ -149,15 +144,6 @@ test "another writer can commit while a sealing or a check reads each file" {
 
   expect committer.committed.size >= 3
   expect replayed().size == 25 + committer.committed.size
-}
-
-fn when_free<T: Owned, E>(work: fn() -> T fails E | io.Error) -> T fails E | io.Error {
-  loop {
-    return work() catch io.Error { reason: :busy, .. } {
-      _ = tasks.sleep(1ms)
-      continue
-    }
-  }
 }
 
 test "writers that commit, seal and check at the same time each cover their own entries" {

@@ -4,9 +4,10 @@ import system { FakeDisk }
 import tasks
 import ../internal/encoding { encode }
 import ../internal/writing
-import ../journal { Damaged, Entry, InDoubt, Journal, MissingFile, Position, Salvaged, Span }
-import ./helpers/calls { gap, open, passed_over, removals, replayed, salvaged }
+import ../journal { Damaged, Entry, Journal, MissingFile, Position, Salvaged, Span }
+import ./helpers/calls { gap, open, passed_over, removals, replayed, salvaged, when_free }
 import ./helpers/entries { sized }
+import ./helpers/faults { leave_in_doubt }
 import ./helpers/files { file_1, file_2, file_sizes, leave_mark }
 
 with Fs, Disk, FileInfo, FileControl = FakeDisk.new()
@@ -126,22 +127,9 @@ test "a writer that has to repair reports damage to its own entries, and leaves 
   expect Fs.files[file_1] == damaged
 }
 
-fn append_when_free(entry: Entry) {
-  loop {
-    var audit = open(100) catch io.Error { reason: :busy, .. } {
-      _ = tasks.sleep(1ms)
-      continue
-    }
-
-    loop {
-      _ = audit.append(entry) catch io.Error { reason: :busy, .. } {
-        _ = tasks.sleep(1ms)
-        continue
-      }
-
-      return
-    }
-  }
+fn append_as_new_writer(entry: Entry) {
+  var audit = when_free(() => open(100))
+  _ = when_free(() => audit.append(entry))
 }
 
 test "writers and a reader that run at the same time lose and repeat nothing" {
@@ -149,7 +137,7 @@ test "writers and a reader that run at the same time lose and repeat nothing" {
   (_, seen) = simulate(
     only: [],
     () => tasks.all(
-      () => tasks.map(entries, entry => for _ in 0..2 { append_when_free(entry) }),
+      () => tasks.map(entries, entry => for _ in 0..2 { append_as_new_writer(entry) }),
       () => List.filled_by(3, _ => replayed()),
     ),
   )
@@ -166,7 +154,7 @@ test "an auditor beside writers that meet leftovers sees those, or else their re
   (_, sightings) = simulate(
     only: [],
     () => tasks.all(
-      () => tasks.map([a, b], entry => append_when_free(entry)),
+      () => tasks.map([a, b], entry => append_as_new_writer(entry)),
       () => List.filled_by(3, _ => passed_over() == leftovers or removals() == [leftovers]),
     ),
   )
@@ -176,21 +164,28 @@ test "an auditor beside writers that meet leftovers sees those, or else their re
   expect replayed().size == 3
 }
 
-// Leaves an entry that reads back whole, but that's lost once the system drops its cache.
-fn leave_in_doubt(edit audit: Journal, entry: Entry) {
-  (Fs.failing_syncs, Fs.failing_changes) = (1, [3, 0])
-  expect audit.append(entry) fails InDoubt { .. }
-  (Fs.failing_syncs, Fs.failing_changes) = (0, [])
-  expect replayed().last() == entry
+type Reader = replay | salvage
+
+fn Reader.read<E>(self, visit: fn(Salvaged) fails E) fails E | Damaged | MissingFile | io.Error {
+  folder = grants.fake_folder().readable
+  match self {
+    :replay => journal.replay(folder, (entry, at) => visit(:entry(entry, at)))
+    :salvage => journal.salvage(folder, visit)
+  }
 }
 
-// Replays a journal that ends in an entry in doubt. While `trigger` is being visited, that entry is
-// lost, and `later` are committed.
-fn replayed_while_replacing(edit audit: Journal, trigger: Entry, later: [Entry]) -> List<Entry> {
-  var seen = List<Entry>()
-  journal.replay(grants.fake_folder().readable, (entry, _) => {
-    seen.push(entry)
-    if entry == trigger {
+// Reads the journal. While `trigger` is being visited, any entry that's in doubt is lost, and
+// `later` are committed.
+fn read_while_replacing(
+  reader: Reader,
+  edit audit: Journal,
+  trigger: Entry,
+  later: [Entry],
+) -> List<Salvaged> {
+  var seen = List<Salvaged>()
+  reader.read(item => {
+    seen.push(item)
+    if item is :entry(entry, _) and entry == trigger {
       Fs.drop_cache()
       for replacement in later { _ = audit.append(replacement) }
     }
@@ -199,13 +194,17 @@ fn replayed_while_replacing(edit audit: Journal, trigger: Entry, later: [Entry])
   seen
 }
 
+fn entries_of(items: [Salvaged]) -> List<Entry> {
+  items.filter_map(item => if item is :entry(entry, _) { entry } else { none })
+}
+
 test "a replay doesn't skip the entry that takes the place of one that it saw" {
   (first, lost) = (sized("first", 65_536 - 40), sized("lost", 40))
   var audit = open(100_000)
   _ = audit.append(first)
   leave_in_doubt(edit audit, lost)
 
-  seen = replayed_while_replacing(edit audit, first, [a, b])
+  seen = entries_of(read_while_replacing(:replay, edit audit, first, [a, b]))
   expect seen == [first, lost] or seen == [first, a, b]
 }
 
@@ -218,23 +217,8 @@ test "wherever an entry is taken back, a replay gives the journal as it was befo
   leave_in_doubt(edit audit, lost)
 
   next = sized("next", lost_size + each(-1, 0, 1))
-  seen = replayed_while_replacing(edit audit, each(first, lost), [next, b])
+  seen = entries_of(read_while_replacing(:replay, edit audit, each(first, lost), [next, b]))
   expect seen == [first, lost] or seen == [first, next, b]
-}
-
-// Salvages the journal, and has `later` committed while the first entry is being visited. Any entry
-// that was in doubt is lost then.
-fn salvaged_while_replacing(edit audit: Journal, later: [Entry]) -> List<Salvaged> {
-  var seen = List<Salvaged>()
-  journal.salvage(grants.fake_folder().readable, item => {
-    seen.push(item)
-    if seen.size == 1 {
-      Fs.drop_cache()
-      for replacement in later { _ = audit.append(replacement) }
-    }
-  })
-
-  seen
 }
 
 test "wherever a file's end is replaced, a salvage gives the journal as it was before or after" {
@@ -251,7 +235,8 @@ test "wherever a file's end is replaced, a salvage gives the journal as it was b
   }
 
   before = salvaged()
-  seen = salvaged_while_replacing(edit audit, [sized("next", lost_size + each(-1, 0, 1)), b])
+  next = sized("next", lost_size + each(-1, 0, 1))
+  seen = read_while_replacing(:salvage, edit audit, first, [next, b])
   expect seen == before or seen == salvaged()
 }
 
@@ -271,7 +256,7 @@ test "a salvage beside writers finds the damage that's there, and skips no entry
   (_, seen) = simulate(
     only: [],
     () => tasks.all(
-      () => tasks.map([a, b], entry => for _ in 0..2 { append_when_free(entry) }),
+      () => tasks.map([a, b], entry => for _ in 0..2 { append_as_new_writer(entry) }),
       () => List.filled_by(3, _ => salvaged()),
     ),
   )

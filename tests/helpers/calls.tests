@@ -1,6 +1,8 @@
 // The package's calls, made on the test's own folder.
 
 import grants
+import io
+import tasks
 import ../../journal { Entry, FileNumber, Journal, Salvaged, Seal, Span }
 import ./entries { numbered }
 
@@ -35,4 +37,14 @@ pub fn removals() -> List<Span> { journal.removals(grants.fake_folder().readable
 
 pub fn check(seals: [Seal], start: Seal = Seal.blank(1)) {
   journal.check_seals(grants.fake_folder().readable, seals, start)
+}
+
+// Makes the call again for as long as another writer has the turn.
+pub fn when_free<T: Owned, E>(work: fn() -> T fails E | io.Error) -> T fails E | io.Error {
+  loop {
+    return work() catch io.Error { reason: :busy, .. } {
+      _ = tasks.sleep(1ms)
+      continue
+    }
+  }
 }
