@@ -25,7 +25,7 @@ test "a file's name gives back its number" (file: FileNumber) {
   expect file_number(file_name(file)) == file
 }
 
-test "other names aren't taken for journal files" {
+test "a name that only resembles a journal file's isn't taken for one" {
   name = each(
     "",
     ".journal",

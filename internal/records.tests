@@ -1,7 +1,7 @@
 // Records outlive the programs that made them, so this can never change.
 expect record_name(Span { file: 1, offset: 4000, size: 6000 }) == "removed-1-4000-6000"
 
-test "other names aren't taken for records" {
+test "a name that only resembles a record's isn't taken for one" {
   name = each(
     "",
     "removed-",

@@ -10,7 +10,7 @@ test "a seal's text has its count, its end and its digest" {
 
 test "any seal's text gives it back" (seal: Seal) { expect Seal.parse(seal.text()) == seal }
 
-test "any other text is refused" {
+test "a text that isn't exactly a seal's is refused" {
   text = each(
     "seal1 25 3 500 {digest[..63]}",
     "seal1 25 3 500 {digest[..62]}",

@@ -21,7 +21,7 @@ test "an entry is stepped over whichever byte has changed, and to whatever value
   }
 }
 
-test "so is any entry" (entry: Entry, place: Size, bits: u8) {
+test "any entry with one changed byte is stepped over" (entry: Entry, place: Size, bits: u8) {
   var damaged = encode(entry)
   damaged[place % damaged.size] ^= bits
   expected = if bits == 0 { (0, entry) } else { (damaged.size, next) }
@@ -34,13 +34,13 @@ test "an entry that's quoted isn't found when the header ahead of it is lost" {
   expect next_entry(List.filled(lost, u8(0)) + encode(quoting)[lost..] + encode(next)) is none
 }
 
-test "nor when the entry that quotes it is cut short" {
+test "a quoted entry isn't found when the entry that quotes it is cut short" {
   var bytes = encode(quoting)
   bytes[19] ^= each(0, 1)
   expect next_entry(bytes[..each(0..bytes.size)]) is none
 }
 
-test "nor when two changed bytes pass for a third, and give a size that ends at it" {
+test "a quoted entry isn't found when two changed bytes pass for a third that would lead to it" {
   actor = "xxxx{quotation}" + "x".repeat(182 - 4 - quotation.size)
   var bytes = encode(Entry { ..next, actor, change: "x".repeat(145) })
   bytes[6] ^= 235

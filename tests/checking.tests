@@ -38,13 +38,13 @@ test "a check notices an entry that's cut out" {
   expect_only_check_to_notice(seal_a)
 }
 
-test "and files that are swapped" {
+test "a check notices files that are swapped" {
   _ = fill()
   (Fs.files[file_1], Fs.files[file_2]) = (Fs.files[file_2], Fs.files[file_1])
   expect_only_check_to_notice(seal_a)
 }
 
-test "and an entry that's rewritten with fresh checksums" {
+test "a check notices an entry that's rewritten with fresh checksums" {
   _ = fill()
   bytes = Fs.files[file_2]
   Fs.write_file(
@@ -54,21 +54,21 @@ test "and an entry that's rewritten with fresh checksums" {
   expect_only_check_to_notice(seal_b)
 }
 
-test "and one that's moved to the end of the file before" {
+test "a check notices an entry that's moved to the end of the file before" {
   _ = fill()
   add_bytes(file_1, encode(numbered(11)))
   Fs.files[file_2].remove_range(0, 100)
   expect_only_check_to_notice(seal_b)
 }
 
-test "and entries that are gone from the end of a file" {
+test "a check notices entries that are gone from the end of a file" {
   _ = fill()
   (name, size) = each((file_2, 700), (file_3, 400))
   cut(name, size)
   expect_only_check_to_notice(seal_c)
 }
 
-test "and ones that a repair removed, though others have taken their place" {
+test "a check notices entries that a repair removed, though others have taken their place" {
   _ = fill()
   zero_from(file_3, 200)
   var audit = open(cap)
@@ -84,7 +84,7 @@ test "bytes after a file's last entry break the seal that goes on to the next fi
   expect check(all_three) fails BrokenSeal { seal: seal_b }
 }
 
-test "a file that's needed and isn't there is missing, unless an earlier seal is broken" {
+test "a check reports a file that it needs as missing, unless an earlier seal is broken" {
   _ = fill()
   grants.fake_folder().remove(file_3)
   expect check([seal_a, seal_b]) succeeds
@@ -102,7 +102,7 @@ test "a check needs its start's file, and none before it" {
   expect check([seal_c], start: seal_a) fails MissingFile { file: 1 }
 }
 
-test "what's before the start is trusted" {
+test "a check trusts what's before its start" {
   _ = fill()
   if each(false, true) { Fs.files[file_1][60] ^= 1 } else { cut(file_1, 700) }
   expect check([seal_b, seal_c], start: seal_a) succeeds
@@ -126,7 +126,7 @@ test "nothing after the last seal matters, and damage before it breaks the seal 
   expect check(all_three) fails BrokenSeal { seal: seal_b }
 }
 
-test "a list that's empty or out of order is refused, whatever the journal holds" {
+test "a check refuses a list that's empty or out of order, whatever the journal holds" {
   if each(false, true) { _ = fill() }
   expect check([]) fails NoSeals {}
   expect check([seal_b, seal_a]) fails SealOutOfOrder { seal: seal_a }
@@ -148,13 +148,13 @@ test "a seal that has been changed is broken" {
   expect check([seal_a, seal_b, changed]) fails BrokenSeal { seal: changed }
 }
 
-test "so is one that follows a count which can't go any higher" {
+test "a seal is broken if it follows one whose count can't go any higher" {
   _ = fill()
   start = Seal { ..seal_b, count: Int.max_value() }
   expect check([seal_c], start) fails BrokenSeal { seal: seal_c }
 }
 
-test "a disk error is reported as itself" {
+test "a check reports a disk error as itself" {
   _ = fill()
   Fs.denied = [file_2]
   expect check(all_three) fails io.Error { reason: :denied, .. }

@@ -160,7 +160,7 @@ fn ShortOfMemory.count_read(edit self) {
   @reads_left -= 1
 }
 
-test "they also survive if its bytes stop reading back in the middle of the repair" {
+test "entries that follow one in doubt survive if it stops reading back during the repair" {
   var audit = open(8000)
   _ = audit.append(first)
 
@@ -233,7 +233,7 @@ test "a repair that fails is done again, so the entry after it survives a power 
   expect replayed() == [first, last]
 }
 
-test "so is a repair whose writer was killed" {
+test "a repair whose writer was killed is done again, so the next entry survives a power cut" {
   leave_unmarked_leftovers()
   Fs.snapshot_at = each(0..12)
   _ = open(2000)

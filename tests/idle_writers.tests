@@ -32,7 +32,7 @@ test "an idle writer doesn't start a file again that has been moved away" {
   expect replayed() == List.filled_by(26, n => numbered(n + 1))
 }
 
-test "nor does it add to an older file that has room, which would break a seal" {
+test "an idle writer doesn't add to an older file that has room, which would break a seal" {
   var idle = open(1050), other = open(1050)
   own = each(0, 10)
   commit_range(edit idle, 1, own)

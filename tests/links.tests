@@ -92,7 +92,7 @@ test "a link that leaves the folder is denied to whatever needs its file" {
   }
 }
 
-test "so is the repair of a linked file" {
+test "the repair of a linked file is denied" {
   var audit = fill()
   add_bytes(file_3, "AUD1")
   link_to(file_3, "2026/{file_3}")

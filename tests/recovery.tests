@@ -29,7 +29,7 @@ test "an entry that a crash cut short is skipped by a reader, and removed by the
   expect replayed() == [a, a]
 }
 
-test "so is an entry that has lost a sector, wherever its header lies" {
+test "a last entry that has lost a sector is skipped and removed, wherever its header lies" {
   kept = sized("kept", each(40, 480, 481, 508, 511, 512))
   sector = each(0, 512, 1024, 1536)
   if sector + 512 <= journal.encoded_size(kept) { return }
@@ -48,7 +48,7 @@ test "a changed byte isn't taken for a crash, even in the last entry" {
   expect_damage(bytes, kept_size)
 }
 
-test "nor is it when the entry's last byte is a zero that has a sector to itself" {
+test "a changed byte isn't taken for a crash if its entry ends in a zero that's alone in a sector" {
   var bytes = encode(sized("38", 513))
   expect bytes[512] == 0
   bytes[100] ^= 1
@@ -139,7 +139,7 @@ test "a file of something else is damage" {
   expect_damage("This text is long enough to have held an entry's header.", 0)
 }
 
-test "even if it's too short for a header, or is followed by a blank sector" {
+test "something else is damage even if it's too short for a header, or a blank sector follows it" {
   expect_damage("cleared\n", 0)
   expect_damage(concat([encode(a), "\n"]), 40)
   expect_damage(concat([encode(sized("kept", 504)), "cleared\n", List.filled(600, u8(0))]), 504)
@@ -169,7 +169,7 @@ test "only the newest file may be empty or end in an unfinished entry" {
   expect replayed() fails Damaged { at: Position { file: 1, offset: 0 } }
 }
 
-test "that holds for every older file" {
+test "an unfinished entry is damage in any older file, and not just the first" {
   for file in 1..=4 { Fs.write_file("0000000{file}.journal", encode(a)) }
   file = each(1..=3)
   Fs.write_file("0000000{file}.journal", encode(a) + encode(b)[..1])

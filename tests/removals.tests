@@ -50,7 +50,7 @@ test "what's passed over is in the newest file, whatever has become of the other
   expect passed_over() == span(3, 100, 1)
 }
 
-test "all of it is counted, even if it takes several reads" {
+test "all that's passed over is counted, even if it takes several reads" {
   size = each(65_435, 65_436, 65_536, 200_000)
   Fs.write_file(file_1, encode(entry) + List.filled(size, u8(0)))
   expect passed_over() == span(1, 100, size)
@@ -91,7 +91,7 @@ test "an open that removes committed entries leaves a record, which later ones k
   expect removals() == [span(1, 4000, 6000)]
 }
 
-test "so does one that removes all of a file's" {
+test "an open that removes all of a file's entries leaves a record" {
   commit_times(100)
   zero_from(file_1, 0)
   _ = open(cap)
@@ -158,7 +158,7 @@ test "there's no record of an append that's abandoned, refused, taken back or le
   expect removals() == []
 }
 
-test "nor of damage, which is reported and stays" {
+test "there's no record of damage, which is reported and stays" {
   commit_times(3)
   Fs.files[file_1][60] ^= 1
   expect open(cap) fails Damaged { at: Position { file: 1, offset: 0 } }
@@ -226,7 +226,7 @@ fn open_until_power_cut(changes: Int, seed: Int) {
   Disk.restart(seed)
 }
 
-test "an open that repairs has no more steps than these tests interrupt" {
+test "an open that repairs has no more steps than max_calls and max_changes reach" {
   leave_zeroed_file()
   (Fs.failing_calls, Fs.power_loss_after) = ([max_calls], max_changes)
   _ = open(cap)
@@ -244,14 +244,14 @@ test "whichever call of a repair fails, the bytes stay or have a record" {
   expect_next_open_to_finish()
 }
 
-test "so they do wherever its writer crashes" {
+test "wherever a repair's writer crashes, the bytes stay or have a record" {
   leave_zeroed_file()
   Fs.snapshot_at = each(0..max_changes)
   _ = open(cap)
   with Fs, Disk, FileInfo, FileControl = Fs.at_snapshot() { expect_next_open_to_finish() }
 }
 
-test "and wherever the power fails" {
+test "wherever the power fails in a repair, the bytes stay or have a record" {
   leave_zeroed_file()
   open_until_power_cut(each(0..max_changes), each(0..12))
   expect_next_open_to_finish()

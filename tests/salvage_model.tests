@@ -98,7 +98,7 @@ fn spliced(bytes: [u8], splice: Splice) -> List<u8> {
   bytes.first_items(place) + added + bytes[min(place + removed, bytes.size)..]
 }
 
-test "whatever the damage, it has all that a replay does, and each byte once" (
+test "whatever the damage, a salvage has all that a replay does, and each byte once" (
   splices: List<Splice>,
 ) {
   var bytes = List.filled_by(8, n => encode(sized("{n}", 40 + 10 * n))).flat_map(piece => piece)

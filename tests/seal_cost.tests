@@ -53,7 +53,7 @@ type Age = Int where 0 <= it <= 3
 type Step = commit(Writer, Count) | seal(Writer, Age) | reopen(Writer)
 type Steps = List<Step> where it.size <= 24
 
-test "whoever seals, it reads only what's new, and gives the seal of everything" (steps: Steps) {
+test "any writer's sealing reads only what's new, and gives the seal of everything" (steps: Steps) {
   var writers = List.filled_by(3, _ => open(1000)), seals: List<Seal> = [Seal.blank(1)]
   for step in steps {
     match step {

@@ -56,7 +56,7 @@ fn expect_seals_to_last(sealer: Sealer) {
 const max_calls = 24
 const max_changes = 6
 
-test "a commit has no more steps than these tests interrupt" {
+test "a commit has no more steps than max_calls and max_changes reach" {
   var audit = fill()
   (Fs.failing_calls, Fs.snapshot_at) = ([max_calls], max_changes)
   commit_range(edit audit, 26, 26)
@@ -79,7 +79,7 @@ test "whichever step of a commit fails, each seal that another writer was given 
   expect_seals_to_last(sealer)
 }
 
-test "so it does wherever the commit crashes" {
+test "wherever a commit crashes, each seal that another writer was given lasts" {
   var audit = fill(), sealer = Sealer { other: open(cap) }
   Fs.snapshot_at = each(0..max_changes)
   with Disk = edit sealer { _ = audit.append(numbered(26)) }

@@ -25,7 +25,7 @@ test "a seal covers all that has been committed" {
   expect audit.seal() == seal_c
 }
 
-test "it's the same from any earlier seal, by any writer, and with an empty file at the end" {
+test "a seal is the same from any earlier seal, by any writer, and with an empty file at the end" {
   idle = open(cap)
   audit = fill()
   if each(false, true) { Fs.write_file("00000004.journal", []) }
@@ -67,7 +67,7 @@ test "sealing reports damage in what it reads, and doesn't recheck the earlier s
   expect audit.seal(seal_c) == seal_c
 }
 
-test "nor does a writer that's behind, so it takes a check to find damage in them" {
+test "a writer that's behind doesn't recheck the earlier seal's entries, but a check does" {
   idle = open(cap)
   _ = fill()
   zero_from(file_3, 200)
@@ -83,7 +83,7 @@ test "an earlier seal that now ends in the middle of an entry reads as damage" {
   expect audit.seal(seal_c) fails Damaged { at: seal_c.end }
 }
 
-test "an older file that's empty or ends in part of an entry is damage, as in a replay" {
+test "sealing reports an older file that's empty or ends in part of an entry as damage" {
   audit = fill()
   (size, offset) = each((0, 0), (750, 700))
   cut(file_2, size)
@@ -109,20 +109,20 @@ test "an earlier seal is broken once a repair has removed its entries" {
   expect removals() == [Span { file: 3, offset: 200, size: 300 }]
 }
 
-test "so is one whose file has been cut, even for the writer of what's gone" {
+test "an earlier seal is broken if its file has been cut, even for the writer of what's gone" {
   audit = fill()
   (name, earlier) = each((file_1, seal_a), (file_2, seal_b), (file_3, seal_c))
   cut(name, each(0, 400, 499))
   expect audit.seal(earlier) fails BrokenSeal { seal: earlier }
 }
 
-test "and one that was past the journal's end, though its file has grown back since the turn" {
+test "an earlier seal is broken if it was past the journal's end, though its file has grown back" {
   _ = fill()
   end = Position { file: 3, offset: 200 }
   expect go_on(grants.fake_folder().readable, seal_c, end) fails BrokenSeal { seal: seal_c }
 }
 
-test "so is one whose count can't go any higher" {
+test "an earlier seal is broken if its count can't go any higher" {
   earlier = Seal { ..seal_b, count: Int.max_value() }
   expect fill().seal(earlier) fails BrokenSeal { seal: earlier }
 }

@@ -51,7 +51,7 @@ test "a commit that runs out of time in its sync is busy, and can be made again"
   expect_retry_to_work(edit audit)
 }
 
-test "one whose time has already run out is canceled" {
+test "a commit whose time has already run out is canceled" {
   var audit = with_one_entry()
   expect append_within(edit audit, 0s, sync_time: 0s) fails io.Error { reason: :canceled, .. }
   expect_retry_to_work(edit audit)
@@ -118,7 +118,7 @@ test "whenever a call is stopped on a sound disk, it succeeds, or is busy or can
   expect replayed().size == if call is :commit | :rollover { 2 } else { 1 }
 }
 
-test "so it is if any other wait is the slow one" {
+test "whichever wait is slow, a call fails as busy or canceled, and is only in doubt after 5 s" {
   var audit = with_one_entry()
   add_bytes(file_1, "AUD1")
   (call, start) = (each(Call.all), Clock.monotonic())
@@ -132,7 +132,7 @@ test "so it is if any other wait is the slow one" {
   }
 }
 
-test "such as the one in which a repair's copy replaces the file" {
+test "a sealing that runs out of time as a repair's copy replaces the file is busy" {
   audit = with_one_entry()
   leave_mark()
   expect simulate(replay: "slow(Disk.publish, 1, 1s)", () => {
