@@ -8,7 +8,7 @@ import ../journal { Damaged, Entry, Journal, MissingFile, Position, Salvaged, Sp
 import ./helpers/calls { gap, open, passed_over, removals, replayed, salvaged, when_free }
 import ./helpers/entries { sized }
 import ./helpers/faults { leave_in_doubt }
-import ./helpers/files { file_1, file_2, file_sizes, leave_mark }
+import ./helpers/files { file_1, file_2, file_3, file_sizes, leave_mark }
 
 with Fs, Disk, FileInfo, FileControl = FakeDisk.new()
 
@@ -56,32 +56,59 @@ test "the oldest files may be archived while writers are open" {
   expect replayed(from_file: 3) == [b, a]
 }
 
-// Archives the first two files, oldest first, just after some number of looks at a file.
-type Archiver { looks_left: Int }
+// Archives the first two files as soon as there have been this many looks at a file.
+type Archiver { after_looks: Int, looked_at: List<Text> = [] }
 
 Archiver is Fs {
   forward begin, read, write, list, list_with_stat, prefetch, mkdir, mkdir_above, rename, remove
 
   fn stat_path(edit self, at: system.At) -> Fs.stat_path {
+    @archive_if_due()
     answer = Fs.stat_path(at)
-    @looks_left -= 1
-    if @looks_left == 0 {
-      for name in [file_1, file_2] { _ = Fs.files.swap_remove(name) }
-    }
+    @looked_at.push(match at {
+      :path(path) | :in_parent(_, path) => "{path}"
+      :below(_, names) => names.utf8_lossy()
+    })
 
+    @archive_if_due()
     answer
   }
 }
 
-test "and even in the middle of a commit, by a writer that still takes one of them for the newest" {
+fn Archiver.archive_if_due(self) {
+  if @looked_at.size == @after_looks {
+    for name in [file_1, file_2] { _ = Fs.files.swap_remove(name) }
+  }
+}
+
+fn expect_commit_to_file_3(edit audit: Journal, edit archiver: Archiver) {
+  at = with Fs = edit archiver { audit.append(a) }
+  expect at == Position { file: 3, offset: 60 }
+  expect file_sizes() == [100]
+  expect replayed(from_file: 3) == [b, a]
+}
+
+test "the oldest files may be archived in the middle of a commit that follows the note" {
   var one = open(100), other = open(100)
   _ = one.append(b)
   for _ in 0..2 { _ = other.append(b) }
 
-  at = with Fs = Archiver { looks_left: each(1, 2) } { one.append(a) }
-  expect at == Position { file: 3, offset: 60 }
-  expect file_sizes() == [100]
-  expect replayed(from_file: 3) == [b, a]
+  var archiver = Archiver { after_looks: each(0..=2) }
+  expect_commit_to_file_3(edit one, edit archiver)
+}
+
+test "a writer that takes a file for the newest doesn't write to it once it has been archived" {
+  var audit = open(100)
+  _ = audit.append(b)
+
+  // These are put in by hand, so that the note still names file 1.
+  for name in [file_2, file_3] { Fs.write_file(name, encode(b)) }
+
+  var archiver = Archiver { after_looks: each(0..=2) }
+  expect_commit_to_file_3(edit audit, edit archiver)
+
+  // If file 2 went before the writer could see it, the writer did take file 1 for the newest.
+  expect archiver.looked_at.any(path => path.contains(file_1)) == (archiver.after_looks == 0)
 }
 
 test "a writer notices if its newest file has been cut or removed" {
