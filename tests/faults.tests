@@ -2,7 +2,6 @@ import grants
 import io
 import sim
 import system { FakeDisk, FakeLog }
-import tasks
 import ../internal/encoding { encode }
 import ../journal { Entry, InDoubt, Journal, Span }
 import ./helpers/calls { open, removals, replayed }
@@ -59,27 +58,6 @@ test "a file that fails to close doesn't make a committed entry look abandoned" 
   for _ in 0..2 { Disk.close.answer_next(:failed(:other)) }
   expect try_append(edit audit, last) == :committed
   expect replayed() == [first, last]
-}
-
-test "a commit that runs out of time while it syncs leaves nothing" {
-  var audit = open(2000)
-  _ = audit.append(first)
-  outcome = simulate(replay: "slow(Disk.sync_yielding, 1, 500ms)", () => {
-    tasks.limit_waits(100ms, () => try_append(edit audit, last))
-  })
-
-  expect outcome == :abandoned
-  expect stored_bytes() == 700
-}
-
-test "so does one that's canceled while it syncs" {
-  var audit = open(2000)
-  _ = audit.append(first)
-  simulate(replay: "slow(Disk.sync_yielding, 1, 500ms)", () => {
-    _ = tasks.race(() => { _ = try_append(edit audit, last) }, () => { _ = tasks.sleep(100ms) })
-  })
-
-  expect stored_bytes() == 700
 }
 
 test "an open that can't check the folder's limit fails" {

@@ -6,7 +6,7 @@ import tasks
 import ../journal { InDoubt, Journal, Position }
 import ./helpers/calls { open, replayed }
 import ./helpers/entries { numbered, sized }
-import ./helpers/files { add_bytes, file_1, leave_mark }
+import ./helpers/files { add_bytes, file_1, leave_mark, stored_bytes }
 import ./helpers/sample { cap }
 
 with Fs, Disk, FileInfo, FileControl = FakeDisk.new()
@@ -89,6 +89,16 @@ fn failure_after<E>(time: Duration, work: fn() fails E | io.Error) -> io.Error? 
   }
 
   none
+}
+
+test "a commit that's stopped in its sync leaves neither its bytes nor the mark" {
+  var audit = with_one_entry()
+  failure = simulate(replay: "slow(Disk.sync_yielding, 1, 500ms)", () => {
+    failure_after(100ms, () => make(:commit, edit audit))
+  })
+
+  expect failure?.reason == :busy
+  expect stored_bytes() == 100
 }
 
 // These stop a call before its first sync, in each of the next ones, and after its last.
