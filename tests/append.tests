@@ -1,11 +1,12 @@
 import grants
+import io
 import system { FakeDisk }
 import ../internal/encoding { encode }
 import ../journal {
   CapOverFolderLimit, Entry, FileOverCap, Journal, OutOfFileNumbers, Position, TooLarge,
 }
-import ./helpers/calls { open, replayed }
-import ./helpers/entries { sized }
+import ./helpers/calls { commit_range, open, replayed }
+import ./helpers/entries { numbered, sized }
 import ./helpers/files { file_sizes, lock_file }
 
 with Fs, Disk, FileInfo, FileControl = FakeDisk.new()
@@ -94,6 +95,17 @@ test "the cap can be changed, but not to less than a file already holds" {
   Fs.write_file("README", "x".repeat(201))
   expect open(199) fails FileOverCap { file: 2, size: 200, cap: 199 }
   expect open(200) succeeds
+}
+
+test "a writer whose cap another has gone past is refused, until it opens with a higher one" {
+  var audit = open(1000), other = open(2000)
+  commit_range(edit other, 1, 15)
+  expect audit.append(numbered(16)) fails io.Error { reason: :too_large, .. }
+  expect audit.seal() fails io.Error { reason: :too_large, .. }
+  expect open(1000) fails FileOverCap { file: 1, size: 1500, cap: 1000 }
+
+  audit = open(2000)
+  expect audit.append(numbered(16)) == Position { file: 1, offset: 1500 }
 }
 
 test "the cap may be lower than the folder's limit, but not higher" {

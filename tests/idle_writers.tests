@@ -4,8 +4,8 @@ import system { FakeDisk }
 import ../internal/encoding { encode }
 import ../internal/layout { file_name, file_number }
 import ../journal { Entry, FileNumber, Journal, MissingFile, Position }
-import ./helpers/calls { check, commit_range, open, replayed }
-import ./helpers/entries { numbered, sized }
+import ./helpers/calls { check, commit_range, open, removals, replayed, visited }
+import ./helpers/entries { numbered, numbered_range, sized }
 import ./helpers/files { file_1, file_2, file_sizes, lock_file }
 import ./helpers/sample { cap, fill, seal_c }
 
@@ -29,7 +29,7 @@ test "an idle writer doesn't start a file again that has been moved away" {
   expect replayed() fails MissingFile { file: 2 }
 
   Fs.write_file(file_2, moved)
-  expect replayed() == List.filled_by(26, n => numbered(n + 1))
+  expect replayed() == numbered_range(1, 26)
 }
 
 test "an idle writer doesn't add to an older file that has room, which would break a seal" {
@@ -78,6 +78,30 @@ test "a note that a power cut has left old or garbled doesn't mislead a writer" 
   Fs.write_file(lock_file, u64(each(0, 1, 2, 4, (1 << 63) - 1)).be_bytes())
   var audit = open(cap)
   expect audit.append(numbered(26)) == Position { file: 3, offset: 500 }
+}
+
+test "a lock file of any size but a note's is taken for the mark, and costs no entry" {
+  var audit = open(cap)
+  commit_range(edit audit, 1, 15)
+  Fs.write_file(lock_file, "x".repeat(each(2, 7, 9, 100)))
+
+  expect audit.append(numbered(16)) == Position { file: 2, offset: 500 }
+  expect Disk.publish called  // The repair has replaced the file with a copy.
+  expect removals() == [] and replayed() == numbered_range(1, 16)
+  expect Fs.files[lock_file].size == 8
+}
+
+test "an open writer only sees a file that's past a missing number once another commits there" {
+  var audit = open(cap)
+  commit_range(edit audit, 1, 15)
+  Fs.write_file(file_name(4), Fs.files[file_2])
+  expect audit.append(numbered(16)) == Position { file: 2, offset: 500 }
+
+  var other = open(cap)
+  expect other.append(numbered(17)) == Position { file: 4, offset: 500 }
+  expect audit.append(numbered(18)) == Position { file: 4, offset: 600 }
+  expect visited() == numbered_range(1, 16)
+  expect replayed() fails MissingFile { file: 3 }
 }
 
 const small_cap = 100

@@ -3,7 +3,7 @@ import io
 import system { FakeDisk }
 import ../internal/encoding { encode }
 import ../journal { Damaged, Entry, FileNumber, Position, Span, TooLarge }
-import ./helpers/calls { open, passed_over, removals, replayed }
+import ./helpers/calls { commit_range, open, passed_over, removals, replayed }
 import ./helpers/entries { numbered }
 import ./helpers/files { add_bytes, file_1, file_2, file_3, file_sizes, leave_mark, zero_from }
 
@@ -97,6 +97,28 @@ test "an open that removes all of a file's entries leaves a record" {
   _ = open(cap)
   expect replayed() == []
   expect removals() == [span(1, 0, 10_000)]
+}
+
+// Leaves an entry of 5,000 bytes that has lost `lost` of them, and five whole entries after it.
+fn leave_shortened_entry(lost: Size) {
+  var audit = open(10_000)
+  _ = audit.append(Entry { ..entry, change: "x".repeat(4961) })
+  commit_range(edit audit, 2, 6)
+  Fs.files[file_1].remove_range(1000, 1000 + lost)
+}
+
+test "an entry that's shortened by more than all that follows it is removed with all of that" {
+  leave_shortened_entry(501)
+  expect replayed() == [] and passed_over() == span(1, 0, 4999)
+  _ = open(10_000)
+  expect file_sizes() == [0] and removals() == [span(1, 0, 4999)]
+}
+
+test "an entry that's shortened by no more than what follows it is damage, and stays" {
+  leave_shortened_entry(500)
+  expect replayed() fails Damaged { at: Position { file: 1, offset: 0 } }
+  expect open(10_000) fails Damaged { at: Position { file: 1, offset: 0 } }
+  expect file_sizes() == [5000] and removals() == []
 }
 
 test "the bytes that are removed aren't kept" {

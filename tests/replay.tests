@@ -4,7 +4,7 @@ import system { FakeDisk }
 import ../internal/encoding { encode }
 import ../journal { Damaged, Entry, MissingFile, Position }
 import ./helpers/calls { open, replayed }
-import ./helpers/entries { sized }
+import ./helpers/entries { numbered, sized }
 import ./helpers/files { file_1, file_2 }
 
 with Fs, Disk, FileInfo, FileControl = FakeDisk.new()
@@ -90,4 +90,16 @@ test "a replay stops when its visitor fails" {
   expect journal.replay(folder.readable, (entry, _) => fail Found {
     actor: entry.actor,
   }) fails Found { actor: "a" }
+}
+
+test "a replay whose visitor appends visits those entries too, if its file takes a second read" {
+  (count, expected_visits) = each((655, 655), (656, 1000))
+  Fs.write_file(file_1, encode(numbered(0)).repeat(count))
+  var audit = open(100_000), visits = 0
+  journal.replay(grants.fake_folder().readable, (entry, _) => {
+    visits += 1
+    _ = audit.append(entry)
+  })
+
+  expect visits == expected_visits
 }

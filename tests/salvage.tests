@@ -2,10 +2,10 @@ import grants
 import io
 import system { FakeDisk }
 import ../internal/encoding { encode }
-import ../journal { Damaged, MissingFile, Position, Salvaged, Span }
-import ./helpers/calls { commit_range, gap, open, salvaged }
-import ./helpers/entries { numbered, sized }
-import ./helpers/files { add_bytes, cut, file_1, file_2, file_3, zero_from }
+import ../journal { Damaged, Entry, MissingFile, Position, Salvaged, Span }
+import ./helpers/calls { commit_range, gap, open, replayed, salvaged, visited }
+import ./helpers/entries { numbered, numbered_range, sized }
+import ./helpers/files { add_bytes, cut, file_1, file_2, file_3, zero_from, zeroed }
 import ./helpers/sample { cap, fill }
 
 with Fs, Disk, FileInfo, FileControl = FakeDisk.new()
@@ -85,6 +85,28 @@ test "zeros to the end of a file are one gap" {
   _ = fill()
   zero_from(file_1, 650)
   expect salvaged() == entries(1, 6) + gap(1, 600, 400) + entries(11, 25)
+}
+
+test "a lost sector costs a salvage the rest of its file, and no more" {
+  var audit = open(2000)
+  commit_range(edit audit, 1, 25)
+  Fs.write_file(file_1, zeroed(Fs.files[file_1], 512, 1024))
+  expect salvaged() == entries(1, 5) + gap(1, 500, 1500) + entries(21, 25, per_file: 20)
+  expect visited() == numbered_range(1, 5)
+  expect replayed() fails Damaged { at: Position { file: 1, offset: 500 } }
+}
+
+test "a quoted entry passes for a real one if damage moves it to just where one should start" {
+  quoted = Entry { actor: "boss", change: "approved 54", time: Moment.epoch() + 54us }
+  quote = encode(quoted).into_text() else panic("its bytes are all ASCII")
+  quoting = Entry { ..numbered(2), change: quote + "x".repeat(20) }
+  Fs.write_file(file_1, encode(numbered(1)) + encode(quoting) + encode(numbered(3)))
+  Fs.files[file_1].remove_range(40, 75)
+
+  expect salvaged()
+    == gap(1, 0, 100) + [:entry(quoted, Position { file: 1, offset: 100 })] + gap(1, 151, 124)
+  expect visited() == []
+  expect replayed() fails Damaged { at: Position { file: 1, offset: 0 } }
 }
 
 test "what's left of an entry in a file that was cut is a gap" {

@@ -20,6 +20,13 @@ pub fn replayed(from_file: FileNumber = 1) -> List<Entry> {
   entries
 }
 
+// Returns the entries that a replay visits, even if it then fails.
+pub fn visited() -> List<Entry> {
+  var entries = List<Entry>()
+  journal.replay(grants.fake_folder().readable, (entry, _) => entries.push(entry)) catch _ {}
+  entries
+}
+
 pub fn salvaged(from_file: FileNumber = 1) -> List<Salvaged> {
   var found = List<Salvaged>()
   journal.salvage(grants.fake_folder().readable, from_file, item => found.push(item))

@@ -17,6 +17,10 @@ pub fn numbered(number: Int) -> Entry {
   Entry { actor: "ann", change: "x".repeat(61), time: Moment.epoch() + 1us * number }
 }
 
+pub fn numbered_range(first: Int, last: Int) -> List<Entry> {
+  List.filled_by(last - first + 1, i => numbered(first + i))
+}
+
 // A text of 43 bytes, which are those of an entry.
 pub const quotation: Text = find_quotation()
 
