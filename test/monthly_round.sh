@@ -6,9 +6,15 @@ mkdir -p tmp
 work=$(mktemp -d "$PWD/tmp/round.XXXXXX")
 trap 'rm -r "$work"' EXIT
 
-awk '/^This is a monthly round/ { found = 1 } found && /^```$/ { exit }
-  inside { print } found && /^```stet$/ { inside = 1 }' README.md |
-  sed 's|acme/journal|journal|' > "$work/round.stet"
+# Prints the first program that follows these words in README.md.
+program_after() {
+  awk -v words="$1" 'index($0, words) { found = 1 } found && /^```$/ { exit }
+    inside { print } found && /^```stet$/ { inside = 1 }' README.md |
+    sed 's|acme/journal|journal|'
+}
+
+program_after "This is a monthly round" > "$work/round.stet"
+program_after "To show that the trail is whole" > "$work/check_all.stet"
 
 cat > "$work/commit.stet" <<'END'
 import grants
@@ -24,7 +30,7 @@ fn main() {
 }
 END
 
-for program in round commit; do
+for program in round check_all commit; do
   stet build "$work/$program.stet" --dev -o "$work/$program" > "$work/output" 2>&1 ||
     { cat "$work/output"; exit 1; }
 done
@@ -36,6 +42,13 @@ contents() { ls -A archive; cksum archive/* seals/* audit/*.journal 2>&1 || true
 sizes() { for file in "$@"; do printf '%s ' $(wc -c < "$file"); done; }
 
 expect_round() { round || fail "the round failed: $(cat "$work/output")"; }
+
+check_all() {
+  rm -rf whole
+  mkdir whole
+  cp archive/* audit/*.journal whole
+  "$work/check_all" > "$work/output" 2>&1
+}
 
 # The round has to fail, name this file, and change nothing.
 expect_refusal() {
@@ -69,6 +82,7 @@ expect_round
 tail -n 1 seals/seals.txt | grep -q '^seal1 35 4 500000 ' || fail "the seal is wrong"
 [ "$(sizes archive/*)" = "1000000 1000000 1000000 " ] || fail "file 3 wasn't archived"
 [ "$(echo audit/*.journal)" = audit/00000004.journal ] || fail "the live files are wrong"
+check_all || fail "the check of all the seals failed: $(cat "$work/output")"
 
 start "a file is a link"
 commit 10 ann
@@ -111,6 +125,25 @@ for file in 1 2 3 4; do
     done
   done
 done
+
+start "entries are damaged before the first round"
+mv archive/* audit
+printf 'seal1 0 1 0 %064d\n' 0 > seals/seals.txt
+printf y | dd of=audit/00000001.journal bs=1 seek=500 conv=notrunc 2> /dev/null
+for _ in 1 2; do expect_refusal '00000001.journal" is damaged at byte 0'; done
+
+blank=$(printf 'seal1 0 2 0 %064d' 0)
+echo "$blank" >> seals/seals.txt
+expect_round
+tail -n 1 seals/seals.txt | grep -q '^seal1 15 3 500000 ' || fail "the seal is wrong"
+[ "$(sizes archive/*)" = "1000000 1000000 " ] || fail "files 1 and 2 weren't archived"
+if check_all; then fail "the check of all the seals passed"; fi
+grep -q "$blank\" is broken" "$work/output" || fail "the check said: $(cat "$work/output")"
+
+# The seals from the blank one on can still be checked by themselves.
+tail -n 2 seals/seals.txt > seals/later
+mv seals/later seals/seals.txt
+check_all || fail "the check of the later seals failed: $(cat "$work/output")"
 
 start "other names are in both folders"
 touch archive/journal.lock archive/notes.journal audit/notes.journal
