@@ -6,14 +6,20 @@ must be proved
 
 import grants
 import io
+import ./internal/caps
 import ./internal/encoding
+import ./internal/ends
+import ./internal/handles { is_numbered }
 import ./internal/layout
 import ./internal/reading
 import ./internal/records
+import ./internal/repairing
 import ./internal/salvaging
 import ./internal/sealing
 import ./internal/seals
-import ./internal/writing { is_numbered }
+import ./internal/time_limits
+import ./internal/turns
+import ./internal/writing
 
 // Who acted, what changed, and when.
 pub type Entry = encoding.Entry
@@ -38,8 +44,8 @@ pub type EntryCount = seals.EntryCount
 pub type TooLarge = layout.TooLarge
 pub type InDoubt = writing.InDoubt
 pub type OutOfFileNumbers = layout.OutOfFileNumbers
-pub type CapOverFolderLimit = writing.CapOverFolderLimit
-pub type FileOverCap = writing.FileOverCap
+pub type CapOverFolderLimit = caps.CapOverFolderLimit
+pub type FileOverCap = caps.FileOverCap
 pub type Damaged = reading.Damaged
 pub type MissingFile = reading.MissingFile
 pub type NotASeal = seals.NotASeal
@@ -61,21 +67,21 @@ pub unique type Journal { folder: grants.Writable, pub readonly cap: Size, end: 
 // of an entry, that's removed, and `removals` lists it from then on.
 pub fn Journal.open(take folder: grants.Writable, cap: Size) -> Journal
     fails CapOverFolderLimit | FileOverCap | Damaged | MissingFile | io.Error uses files {
-  claim if succeeds { result.cap == cap and writing.is_settled() }
+  claim if succeeds { result.cap == cap and ends.is_settled() }
 
   // The journal's files only change in a repair, and that's made during a turn.
-  claim before writing.Turn.recover(_) { writing.has_lock() }
+  claim before ends.recover(_) { turns.has_lock() }
   claim never uses files except [
     files.read,
     grants.Writable.make_folders,
-    writing.in_turn,
-    writing.Turn.check_folder_limit,
-    writing.Turn.recover,
+    turns.in_turn,
+    caps.check_folder_limit,
+    ends.recover,
   ]
 
   // No bytes go without a record that's safely on disk, whichever helper removes them.
   claim before grants.File.resize(file, size) {
-    writing.is_lock(file) or writing.is_recorded(file, size)
+    turns.is_lock(file) or repairing.is_recorded(file, size)
   }
 
   // Nothing is removed, renamed or added to, whichever helper might do it.
@@ -91,22 +97,18 @@ pub fn Journal.open(take folder: grants.Writable, cap: Size) -> Journal
     grants.File.sync,
   ]
 
-  claim never uses grants.File.sync except [writing.Turn.sync]
-  claim never uses grants.Writable.save_with except [writing.Turn.repair]
-  claim never uses grants.File.resize except [
-    writing.Turn.mark,
-    writing.Turn.unmark,
-    writing.Turn.cut,
-  ]
+  claim never uses grants.File.sync except [time_limits.sync]
+  claim never uses grants.Writable.save_with except [repairing.repair]
+  claim never uses grants.File.resize except [turns.Turn.mark, turns.Turn.unmark, repairing.cut]
 
   folder.make_folders(".")
-  writing.check_file_sizes(folder.readable, cap)
+  caps.check_file_sizes(folder.readable, cap)
 
   // With this limit, the folder itself would refuse a write that went past the cap.
   capped = folder.with_max_file_size(cap)
-  end = writing.in_turn(capped, turn => {
-    turn.check_folder_limit(cap)
-    turn.recover()
+  end = turns.in_turn(capped, turn => {
+    caps.check_folder_limit(turn, cap)
+    ends.recover(turn)
   })
 
   Journal { folder: capped, cap, end }
@@ -138,8 +140,8 @@ pub fn Journal.commit(edit self, take reservation: Reservation) -> Position
   // Apart from the lock file's note, there's at most one write, which has the whole entry and ends
   // within the cap.
   claim before grants.File.write_at(file, offset, data) {
-    if writing.is_lock(file) {
-      offset + data.size <= writing.note_size
+    if turns.is_lock(file) {
+      offset + data.size <= turns.note_size
     } else {
       grants.File.write_at never called
         and data == old reservation.bytes
@@ -149,8 +151,8 @@ pub fn Journal.commit(edit self, take reservation: Reservation) -> Position
 
   // It goes at the end that was found in this turn, or if it doesn't fit, starts the next file.
   claim before grants.File.write_at(file, offset, data) {
-    writing.is_lock(file)
-      or (last writing.Turn.catch_up returned end
+    turns.is_lock(file)
+      or (last ends.catch_up returned end
         and if end.offset + data.size <= old @cap {
           is_numbered(file, end.file) and offset == end.offset
         } else {
@@ -167,7 +169,7 @@ pub fn Journal.commit(edit self, take reservation: Reservation) -> Position
 
   claim if succeeds {
     after grants.File.write_at(written, _, _) returned _ {
-      writing.is_lock(written)
+      turns.is_lock(written)
         or any grants.File.sync(file) returned _ { is_numbered(file, result.file) }
     }
   }
@@ -182,12 +184,12 @@ pub fn Journal.commit(edit self, take reservation: Reservation) -> Position
   }
 
   // Nor is such an entry cut off, even if it now looks like a crash's leftovers.
-  claim before writing.Turn.cut(_, at) { (at.file, at.offset) >= (old @end.file, old @end.offset) }
+  claim before repairing.cut(_, at) { (at.file, at.offset) >= (old @end.file, old @end.offset) }
 
   // No bytes go without a record that's safely on disk, unless they're this commit's own write.
   claim before grants.File.resize(file, size) {
-    writing.is_lock(file)
-      or writing.is_recorded(file, size)
+    turns.is_lock(file)
+      or repairing.is_recorded(file, size)
       or (grants.File.write_at called
         and last layout.place returned at
         and is_numbered(file, at.file)
@@ -197,14 +199,14 @@ pub fn Journal.commit(edit self, take reservation: Reservation) -> Position
   // A write that isn't committed is taken back, unless the caller is told that it's in doubt.
   claim if fails and not fails InDoubt(_) {
     not grants.File.write_at called
-      or (last layout.place returned at and last writing.Turn.cut(_, end) returned _ and end == at)
+      or (last layout.place returned at and last repairing.cut(_, end) returned _ and end == at)
   }
 
   // Finding the end and writing there happen in one turn, and nothing else changes a file.
-  claim writing.in_turn.calls.size <= 1
-  claim before writing.Turn.catch_up(_, _) { writing.has_lock() }
-  claim before writing.Turn.write_entry(_, _, _) { writing.has_lock() and writing.is_settled() }
-  claim never uses files except [writing.in_turn, writing.Turn.catch_up, writing.Turn.write_entry]
+  claim turns.in_turn.calls.size <= 1
+  claim before ends.catch_up(_, _) { turns.has_lock() }
+  claim before writing.write_entry(_, _, _) { turns.has_lock() and ends.is_settled() }
+  claim never uses files except [turns.in_turn, ends.catch_up, writing.write_entry]
 
   // No helper adds to a file except by those writes, or removes or renames one.
   claim never uses files except [
@@ -217,18 +219,14 @@ pub fn Journal.commit(edit self, take reservation: Reservation) -> Position
     grants.File.sync,
   ]
 
-  claim never uses grants.File.sync except [writing.Turn.sync]
-  claim never uses grants.Writable.save_with except [writing.Turn.repair]
-  claim never uses grants.File.resize except [
-    writing.Turn.mark,
-    writing.Turn.unmark,
-    writing.Turn.cut,
-  ]
+  claim never uses grants.File.sync except [time_limits.sync]
+  claim never uses grants.Writable.save_with except [repairing.repair]
+  claim never uses grants.File.resize except [turns.Turn.mark, turns.Turn.unmark, repairing.cut]
 
   Reservation { bytes } = take reservation
-  at = writing.in_turn(@folder, turn => {
-    start = layout.place(turn.catch_up(@end), bytes.size, @cap)
-    turn.write_entry(start, bytes)
+  at = turns.in_turn(@folder, turn => {
+    start = layout.place(ends.catch_up(turn, @end), bytes.size, @cap)
+    writing.write_entry(turn, start, bytes)
     start
   })
 
@@ -243,7 +241,7 @@ pub fn Reservation.abandon(take self) uses nothing { Reservation { .. } = take s
 pub fn Journal.append(edit self, entry: Entry) -> Position
     fails TooLarge | InDoubt | OutOfFileNumbers | Damaged | MissingFile | io.Error uses files {
   spec bytes = encoding.encoding(entry)
-  claim before grants.File.write_at(file, _, data) { writing.is_lock(file) or data == bytes }
+  claim before grants.File.write_at(file, _, data) { turns.is_lock(file) or data == bytes }
   claim if bytes.size > old @cap {
     (fails TooLarge(refusal) and refusal.size == bytes.size) and Journal.commit never called
   }
@@ -260,9 +258,9 @@ pub fn Journal.append(edit self, entry: Entry) -> Position
 pub fn Journal.seal(self, earlier: Seal = Seal.blank(1)) -> Seal
     fails BrokenSeal | Damaged | MissingFile | io.Error uses files {
   // The seal goes as far as the end that was found in a turn, once all before it was settled.
-  claim before writing.Turn.find_end(_, _, _) { writing.has_lock() }
+  claim before ends.find_end(_, _, _) { turns.has_lock() }
   claim if succeeds {
-    last writing.Turn.find_end returned found
+    last ends.find_end returned found
       and last sealing.extend(_, from, end) returned seal
       and from == earlier
       and end == found
@@ -270,16 +268,16 @@ pub fn Journal.seal(self, earlier: Seal = Seal.blank(1)) -> Seal
   }
 
   // That turn is over before the entries are read for the seal.
-  claim writing.in_turn.calls.size <= 1
-  claim before sealing.extend(_, _, _) { writing.in_turn returned _ and writing.is_settled() }
-  claim never uses files except [files.read, writing.in_turn, writing.Turn.find_end]
+  claim turns.in_turn.calls.size <= 1
+  claim before sealing.extend(_, _, _) { turns.in_turn returned _ and ends.is_settled() }
+  claim never uses files except [files.read, turns.in_turn, ends.find_end]
 
   // No bytes go without a record that's safely on disk, and nor do this writer's own entries.
   claim before grants.File.resize(file, size) {
-    writing.is_lock(file) or writing.is_recorded(file, size)
+    turns.is_lock(file) or repairing.is_recorded(file, size)
   }
 
-  claim before writing.Turn.cut(_, at) { (at.file, at.offset) >= (@end.file, @end.offset) }
+  claim before repairing.cut(_, at) { (at.file, at.offset) >= (@end.file, @end.offset) }
 
   // Nothing is removed, renamed or added to, whichever helper might do it.
   claim never uses files except [
@@ -291,15 +289,14 @@ pub fn Journal.seal(self, earlier: Seal = Seal.blank(1)) -> Seal
     grants.File.sync,
   ]
 
-  claim never uses grants.File.sync except [writing.Turn.sync]
-  claim never uses grants.Writable.save_with except [writing.Turn.repair]
-  claim never uses grants.File.resize except [
-    writing.Turn.mark,
-    writing.Turn.unmark,
-    writing.Turn.cut,
-  ]
+  claim never uses grants.File.sync except [time_limits.sync]
+  claim never uses grants.Writable.save_with except [repairing.repair]
+  claim never uses grants.File.resize except [turns.Turn.mark, turns.Turn.unmark, repairing.cut]
 
-  end = writing.in_turn(@folder, turn => turn.find_end(@end, earlier.end)) catch Damaged(damage) {
+  end = turns.in_turn(
+    @folder,
+    turn => ends.find_end(turn, @end, earlier.end),
+  ) catch Damaged(damage) {
     // A cut that broke the earlier seal is also damage, if this writer knew of what's gone.
     sealing.check_length(@folder.readable, earlier)
     fail damage

@@ -2,7 +2,7 @@ import grants
 import io
 import system { FakeDisk }
 import tasks
-import ../internal/writing
+import ../internal/turns
 import ../journal { Journal, Position, Seal }
 import ./helpers/calls { check, commit_range, open, removals, replayed, when_free }
 import ./helpers/entries { numbered, sized }
@@ -109,7 +109,7 @@ test "whichever call of a sealing fails, it reports a disk error or gives the ri
 
 test "during another's turn, sealing is refused and a check isn't" {
   audit = fill()
-  writing.in_turn(grants.fake_folder(), _ => {
+  turns.in_turn(grants.fake_folder(), _ => {
     expect audit.seal() fails io.Error { reason: :busy, .. }
     expect check([seal_c]) succeeds
   })

@@ -3,7 +3,7 @@ import io
 import system { FakeDisk }
 import tasks
 import ../internal/encoding { encode }
-import ../internal/writing
+import ../internal/turns
 import ../journal { Damaged, Entry, Journal, MissingFile, Position, Salvaged, Span }
 import ./helpers/calls { gap, open, passed_over, removals, replayed, salvaged, when_free }
 import ./helpers/entries { sized }
@@ -36,7 +36,7 @@ test "a writer removes what another left when it crashed, even if it then rolls 
 test "during another's turn, a writer is refused and a reader isn't" {
   var audit = open(100)
   _ = audit.append(a)
-  writing.in_turn(grants.fake_folder(), _ => {
+  turns.in_turn(grants.fake_folder(), _ => {
     expect audit.append(b) fails io.Error { reason: :busy, .. }
     expect open(100) fails io.Error { reason: :busy, .. }
     expect replayed() == [a]

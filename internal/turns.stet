@@ -1,0 +1,90 @@
+// Runs the lock file, by which writers take turns and tell the next one how the last turn ended.
+
+import grants
+import io
+import ./handles { name_of, with_file }
+import ./layout { FileNumber }
+
+const lock_name = "journal.lock"
+pub const note_size = 8
+
+pub spec fn is_lock(file: grants.File) -> Bool { name_of(file) == lock_name }
+
+// One writer's sole use of the folder.
+//
+// The lock file is marked with one byte while the newest file may have changes that aren't on the
+// disk. A turn that finds the mark follows one that was interrupted. The mark needn't be synced,
+// since whatever can be read after a power cut is on the disk.
+//
+// Otherwise it's empty, or holds a note of which file the last commit wrote to, so that the next
+// needn't list the folder. The mark takes the note's place, so no writer can move on and leave an
+// old note, even one that knows nothing of notes. A power cut can, but it ends every writer too.
+pub type Turn { pub readonly folder: read grants.Writable, lock: read grants.File }
+  claim is_lock(@lock)
+
+// Calls `work` while no other writer can, or fails with `:busy` if one is at work. The lock is only
+// held for a turn, since a folder with a size limit doesn't let a package keep a file open.
+pub fn in_turn<T: Owned, E>(folder: grants.Writable, work: fn(Turn) -> T fails E | io.Error) -> T
+    fails E | io.Error {
+  with_file(folder, lock_name, durable: false, lock => {
+    lock.lock(:exclusive)
+    work(Turn { folder, lock })
+  })
+}
+
+// Whether the lock has been taken, and its file hasn't been closed, which would release it.
+pub spec fn has_lock() -> Bool {
+  last grants.File.lock(file, mode) returned _
+    and mode is :exclusive
+    and is_lock(file)
+    and grants.Writable.with_open(name: lock_name) never returned _
+    and grants.Writable.with_open(name: lock_name) never failed
+}
+
+// Whether the mark has been set, and not cleared since.
+pub spec fn has_mark() -> Bool {
+  Turn.mark returned _
+    and (after Turn.unmark(_) returned _ { Turn.mark returned _ })
+    and Turn.leave_note never called
+}
+
+pub fn Turn.is_marked(self) -> Bool {
+  claim if succeeds {
+    last grants.File.size(file) returned size
+      and is_lock(file)
+      and result == (size > 0 and size != note_size)
+  }
+
+  size = @lock.size()
+  size > 0 and size != note_size
+}
+
+pub fn Turn.mark(self) {
+  claim if succeeds {
+    last grants.File.resize(file, size) returned _ and is_lock(file) and size == 1
+  }
+
+  @lock.resize(1)
+}
+
+// A failure here isn't the append's, and a mark that stays only costs a needless repair.
+pub fn Turn.unmark(self) {
+  as_cleanup(() => @lock.resize(0)) catch _ {}
+}
+
+// Puts a note in the mark's place. If there's no room for one, the next commit lists the folder.
+pub fn Turn.leave_note(self, newest: FileNumber) {
+  @lock.write_at(0, u64(newest).be_bytes()) catch _ { @unmark() }
+}
+
+// Unlike a read through `lock`, this fails as `:canceled` in a task that's out of time. So such a
+// task never begins a write, which it might have no time to take back.
+pub fn Turn.read_note(self) -> FileNumber? {
+  FileNumber.of(try @folder.readable.read_bytes_at(lock_name, 0, note_size).be64(0))
+}
+
+// A folder doesn't tell its limit on a file's size, but it applies it even to a write of no bytes.
+pub fn Turn.allows_size(self, size: Size) -> Bool {
+  @lock.write_at(size, []) catch io.Error { reason: :too_large, .. } { return false }
+  true
+}
