@@ -12,7 +12,12 @@ pub fn catch_up(turn: Turn, known: Position) -> Position {
   claim if succeeds { (result.file, result.offset) >= (known.file, known.offset) }
   claim never uses files except [files.read, recover]
 
-  newest = noted_newest(turn, known) else reading.newest_file(turn.folder.readable)
+  newest = match turn.lock_state() {
+    :empty => reading.newest_file(turn.folder.readable)
+    :noted => noted_newest(turn, known) else reading.newest_file(turn.folder.readable)
+    :marked => return recover(turn, known)
+  }
+
   clean_end(turn, newest, known) else recover(turn, known)
 }
 
@@ -21,6 +26,7 @@ pub fn catch_up(turn: Turn, known: Position) -> Position {
 pub fn find_end(turn: Turn, known: Position, sealed: Position) -> Position {
   claim never uses files except [files.read, recover]
 
+  if turn.lock_state() is :marked { return recover(turn, known) }
   seen = if layout.is_before(known, sealed) { sealed } else { known }
   clean_end(turn, reading.newest_file(turn.folder.readable), seen) else recover(turn, known)
 }
@@ -37,12 +43,12 @@ fn noted_newest(turn: Turn, known: Position) -> FileNumber? {
   file
 }
 
-// Returns where the newest file ends, if there's no mark and only whole entries follow `seen`.
+// Returns where the newest file ends, if only whole entries follow `seen`.
 // Otherwise it takes a scan of the whole file to say what's wrong. If the file has been replaced,
 // `seen` may just be in the middle of an entry.
 fn clean_end(turn: Turn, newest: FileNumber?, seen: Position) -> Position? {
   file = try newest
-  if file < seen.file or turn.is_marked() { return none }
+  if file < seen.file { return none }
 
   start = if file == seen.file { seen } else { Position { file, offset: 0 } }
   match try reading.reach(turn.folder.readable, start) {
@@ -101,7 +107,7 @@ pub fn recover(turn: Turn, known: Position = layout.beginning) -> Position {
 
   if file < known.file { fail MissingFile { file: known.file } }
   scanned = scan_whole(turn, file, known)
-  if scanned.has_leftovers() or turn.is_marked() {
+  if scanned.has_leftovers() or turn.lock_state() is :marked {
     repair(turn, scanned, known)
   } else {
     scanned.end
@@ -110,5 +116,7 @@ pub fn recover(turn: Turn, known: Position = layout.beginning) -> Position {
 
 // Whether there's no interrupted turn to repair after, or that has been done.
 pub spec fn is_settled() -> Bool {
-  last Turn.is_marked returned false or repair returned _ or last reading.newest_file returned none
+  (last Turn.lock_state returned state and state is not :marked)
+    or repair returned _
+    or last reading.newest_file returned none
 }

@@ -6,19 +6,29 @@ import ./handles { name_of, with_file }
 import ./layout { FileNumber }
 
 const lock_name = "journal.lock"
-pub const note_size = 8
 
 pub spec fn is_lock(file: grants.File) -> Bool { name_of(file) == lock_name }
 
+// What the lock file says about the last turn. Its size alone tells which.
+pub type LockState =
+  // There's nothing to repair, but a commit has to list the folder to find the newest file.
+  | empty
+  // It has a note of which file the last commit wrote to, so the next needn't list the folder.
+  | noted
+  // The newest file may have changes that aren't on the disk. A turn that finds this mark follows
+  // one that was interrupted, and has to repair. The mark needn't be synced, since whatever can be
+  // read after a power cut is on the disk.
+  //
+  // It takes the note's place, so no writer can move on and leave an old note, even one that knows
+  // nothing of notes. A power cut can, but it ends every writer too.
+  | marked
+
+// The journal only leaves these three sizes. Any other is taken for the mark, to be safe.
+const empty_size = 0
+const mark_size = 1
+pub const note_size = 8
+
 // One writer's sole use of the folder.
-//
-// The lock file is marked with one byte while the newest file may have changes that aren't on the
-// disk. A turn that finds the mark follows one that was interrupted. The mark needn't be synced,
-// since whatever can be read after a power cut is on the disk.
-//
-// Otherwise it's empty, or holds a note of which file the last commit wrote to, so that the next
-// needn't list the folder. The mark takes the note's place, so no writer can move on and leave an
-// old note, even one that knows nothing of notes. A power cut can, but it ends every writer too.
 pub type Turn { pub readonly folder: read grants.Writable, lock: read grants.File }
   claim is_lock(@lock)
 
@@ -48,15 +58,15 @@ pub spec fn has_mark() -> Bool {
     and Turn.leave_note never called
 }
 
-pub fn Turn.is_marked(self) -> Bool {
+pub fn Turn.lock_state(self) -> LockState {
   claim if succeeds {
     last grants.File.size(file) returned size
       and is_lock(file)
-      and result == (size > 0 and size != note_size)
+      and (result is :marked) == (size > 0 and size != note_size)
   }
 
   size = @lock.size()
-  size > 0 and size != note_size
+  if size == empty_size { :empty } else if size == note_size { :noted } else { :marked }
 }
 
 pub fn Turn.mark(self) {
@@ -64,12 +74,12 @@ pub fn Turn.mark(self) {
     last grants.File.resize(file, size) returned _ and is_lock(file) and size == 1
   }
 
-  @lock.resize(1)
+  @lock.resize(mark_size)
 }
 
 // A failure here isn't the append's, and a mark that stays only costs a needless repair.
 pub fn Turn.unmark(self) {
-  as_cleanup(() => @lock.resize(0)) catch _ {}
+  as_cleanup(() => @lock.resize(empty_size)) catch _ {}
 }
 
 // Puts a note in the mark's place. If there's no room for one, the next commit lists the folder.
