@@ -202,6 +202,9 @@ pub fn Journal.commit(edit self, take reservation: Reservation) -> Position
       or (last layout.place returned at and last repairing.cut(_, end) returned _ and end == at)
   }
 
+  // A task that's out of time begins no write, since it might have no time to take it back.
+  claim before writing.write_entry(_, _, _) { time_limits.has_been_checked() }
+
   // Finding the end and writing there happen in one turn, and nothing else changes a file.
   claim turns.in_turn.calls.size <= 1
   claim before ends.catch_up(_, _) { turns.has_lock() }

@@ -4,6 +4,7 @@ import grants
 import ./layout { FileNumber, Position }
 import ./reading { Damaged, MissingFile }
 import ./repairing { cut, record, repair, scan_whole }
+import ./time_limits
 import ./turns { Turn }
 
 // Returns where the journal ends, for a writer whose last turn ended at `known`. Unless there's
@@ -12,7 +13,11 @@ pub fn catch_up(turn: Turn, known: Position) -> Position {
   claim if succeeds { (result.file, result.offset) >= (known.file, known.offset) }
   claim never uses files except [files.read, recover]
 
-  newest = match turn.lock_state() {
+  // A commit that's out of time has to fail here. If there's a note, reading it is the check.
+  state = turn.lock_state()
+  if state is not :noted { time_limits.check(turn) }
+
+  newest = match state {
     :empty => reading.newest_file(turn.folder.readable)
     :noted => noted_newest(turn, known) else reading.newest_file(turn.folder.readable)
     :marked => return recover(turn, known)

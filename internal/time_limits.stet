@@ -4,10 +4,21 @@ import grants
 import io
 import ./turns { Turn }
 
-// Whether the task's time limit has passed, or it has been canceled. To ask `tasks`, the package
-// would need a grant from every program that uses it.
+// Fails as `:canceled` if the task's time limit has passed, or it has been canceled. To ask
+// `tasks`, the package would need a grant from every program that uses it. But any read of a file
+// by its name fails in that way, even a read of no bytes, and the lock file is always there to
+// read.
+pub fn check(turn: Turn) uses files.read {
+  _ = turn.folder.readable.read_bytes_at(turns.lock_name, 0, 0)
+}
+
+// Whether `check` has passed, or a read of the note has, which shows as much.
+pub spec fn has_been_checked() -> Bool {
+  grants.Readable.read_bytes_at(name: turns.lock_name) returned _
+}
+
 fn is_out_of_time(turn: Turn) -> Bool {
-  _ = turn.read_note() catch e { return e.reason is :canceled }
+  check(turn) catch e { return e.reason is :canceled }
   false
 }
 

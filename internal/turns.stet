@@ -5,7 +5,7 @@ import io
 import ./handles { name_of, with_file }
 import ./layout { FileNumber }
 
-const lock_name = "journal.lock"
+pub const lock_name = "journal.lock"
 
 pub spec fn is_lock(file: grants.File) -> Bool { name_of(file) == lock_name }
 
@@ -87,8 +87,7 @@ pub fn Turn.leave_note(self, newest: FileNumber) {
   @lock.write_at(0, u64(newest).be_bytes()) catch _ { @unmark() }
 }
 
-// Unlike a read through `lock`, this fails as `:canceled` in a task that's out of time. So such a
-// task never begins a write, which it might have no time to take back.
+// Returns none if the note is garbled, as it may be after a power cut.
 pub fn Turn.read_note(self) -> FileNumber? {
   FileNumber.of(try @folder.readable.read_bytes_at(lock_name, 0, note_size).be64(0))
 }

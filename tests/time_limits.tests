@@ -6,7 +6,7 @@ import tasks
 import ../journal { InDoubt, Journal, Position }
 import ./helpers/calls { open, replayed }
 import ./helpers/entries { numbered, sized }
-import ./helpers/files { add_bytes, file_1, leave_mark, stored_bytes }
+import ./helpers/files { add_bytes, file_1, leave_mark, lock_file, stored_bytes }
 import ./helpers/sample { cap }
 
 with Fs, Disk, FileInfo, FileControl = FakeDisk.new()
@@ -152,6 +152,12 @@ test "a sealing that runs out of time as a repair's copy replaces the file is bu
 
 test "a call is canceled if it was stopped so long ago that there's no time left to clean up" {
   var audit = with_one_entry()
+  match each(0..3) {
+    0 => {}
+    1 => leave_mark()
+    else => Fs.write_file(lock_file, [])
+  }
+
   call = each(Call.all)
   failure = failure_after(1ms, () => {
     _ = tasks.sleep(1m)
