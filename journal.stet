@@ -70,13 +70,13 @@ pub fn Journal.open(take folder: grants.Writable, cap: Size) -> Journal
   claim if succeeds { result.cap == cap and ends.is_settled() }
 
   // The journal's files only change in a repair, and that's made during a turn.
-  claim before ends.recover(_) { turns.has_lock() }
+  claim before ends.for_open(_) { turns.has_lock() }
   claim never uses files except [
     files.read,
     grants.Writable.make_folders,
     turns.in_turn,
     caps.check_folder_limit,
-    ends.recover,
+    ends.for_open,
   ]
 
   // No bytes go without a record that's safely on disk, whichever helper removes them.
@@ -108,7 +108,7 @@ pub fn Journal.open(take folder: grants.Writable, cap: Size) -> Journal
   capped = folder.with_max_file_size(cap)
   end = turns.in_turn(capped, turn => {
     caps.check_folder_limit(turn, cap)
-    ends.recover(turn)
+    ends.for_open(turn)
   })
 
   Journal { folder: capped, cap, end }
@@ -152,7 +152,7 @@ pub fn Journal.commit(edit self, take reservation: Reservation) -> Position
   // It goes at the end that was found in this turn, or if it doesn't fit, starts the next file.
   claim before grants.File.write_at(file, offset, data) {
     turns.is_lock(file)
-      or (last ends.catch_up returned end
+      or (last ends.for_commit returned end
         and if end.offset + data.size <= old @cap {
           is_numbered(file, end.file) and offset == end.offset
         } else {
@@ -207,9 +207,9 @@ pub fn Journal.commit(edit self, take reservation: Reservation) -> Position
 
   // Finding the end and writing there happen in one turn, and nothing else changes a file.
   claim turns.in_turn.calls.size <= 1
-  claim before ends.catch_up(_, _) { turns.has_lock() }
+  claim before ends.for_commit(_, _) { turns.has_lock() }
   claim before writing.write_entry(_, _, _) { turns.has_lock() and ends.is_settled() }
-  claim never uses files except [turns.in_turn, ends.catch_up, writing.write_entry]
+  claim never uses files except [turns.in_turn, ends.for_commit, writing.write_entry]
 
   // No helper adds to a file except by those writes, or removes or renames one.
   claim never uses files except [
@@ -228,7 +228,7 @@ pub fn Journal.commit(edit self, take reservation: Reservation) -> Position
 
   Reservation { bytes } = take reservation
   at = turns.in_turn(@folder, turn => {
-    start = layout.place(ends.catch_up(turn, @end), bytes.size, @cap)
+    start = layout.place(ends.for_commit(turn, @end), bytes.size, @cap)
     writing.write_entry(turn, start, bytes)
     start
   })
@@ -261,9 +261,9 @@ pub fn Journal.append(edit self, entry: Entry) -> Position
 pub fn Journal.seal(self, earlier: Seal = Seal.blank(1)) -> Seal
     fails BrokenSeal | Damaged | MissingFile | io.Error uses files {
   // The seal goes as far as the end that was found in a turn, once all before it was settled.
-  claim before ends.find_end(_, _, _) { turns.has_lock() }
+  claim before ends.for_sealing(_, _, _) { turns.has_lock() }
   claim if succeeds {
-    last ends.find_end returned found
+    last ends.for_sealing returned found
       and last sealing.extend(_, from, end) returned seal
       and from == earlier
       and end == found
@@ -273,7 +273,7 @@ pub fn Journal.seal(self, earlier: Seal = Seal.blank(1)) -> Seal
   // That turn is over before the entries are read for the seal.
   claim turns.in_turn.calls.size <= 1
   claim before sealing.extend(_, _, _) { turns.in_turn returned _ and ends.is_settled() }
-  claim never uses files except [files.read, turns.in_turn, ends.find_end]
+  claim never uses files except [files.read, turns.in_turn, ends.for_sealing]
 
   // No bytes go without a record that's safely on disk, and nor do this writer's own entries.
   claim before grants.File.resize(file, size) {
@@ -298,7 +298,7 @@ pub fn Journal.seal(self, earlier: Seal = Seal.blank(1)) -> Seal
 
   end = turns.in_turn(
     @folder,
-    turn => ends.find_end(turn, @end, earlier.end),
+    turn => ends.for_sealing(turn, @end, earlier.end),
   ) catch Damaged(damage) {
     // A cut that broke the earlier seal is also damage, if this writer knew of what's gone.
     sealing.check_length(@folder.readable, earlier)

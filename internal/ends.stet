@@ -1,4 +1,8 @@
-// Finds where the journal ends.
+// Finds where the journal's last entry ends, for an open, a commit or a sealing.
+//
+// There are two ways. `skim` only reads what's new, and gives up if anything is amiss. `rescan`
+// reads the whole newest file, and repairs it or says what's wrong. An open has seen nothing yet,
+// so it always rescans. A commit and a sealing skim first, unless they find the mark.
 
 import grants
 import ./layout { FileNumber, Position }
@@ -7,11 +11,16 @@ import ./repairing { cut, record, repair, scan_whole }
 import ./time_limits
 import ./turns { Turn }
 
-// Returns where the journal ends, for a writer whose last turn ended at `known`. Unless there's
-// something to repair, it doesn't read what that writer has seen.
-pub fn catch_up(turn: Turn, known: Position) -> Position {
+pub fn for_open(turn: Turn) -> Position {
+  claim never uses files except [rescan]
+
+  rescan(turn, layout.beginning)
+}
+
+// `known` is where the writer's own open or last commit found or left the end.
+pub fn for_commit(turn: Turn, known: Position) -> Position {
   claim if succeeds { (result.file, result.offset) >= (known.file, known.offset) }
-  claim never uses files except [files.read, recover]
+  claim never uses files except [files.read, rescan]
 
   // A commit that's out of time has to fail here. If there's a note, reading it is the check.
   state = turn.lock_state()
@@ -20,24 +29,28 @@ pub fn catch_up(turn: Turn, known: Position) -> Position {
   newest = match state {
     :empty => reading.newest_file(turn.folder.readable)
     :noted => noted_newest(turn, known) else reading.newest_file(turn.folder.readable)
-    :marked => return recover(turn, known)
+    :marked => return rescan(turn, known)
   }
 
-  clean_end(turn, newest, known) else recover(turn, known)
+  skim(turn.folder.readable, newest, known) else rescan(turn, known)
 }
 
-// Like `catch_up`, but it always lists the folder, and it doesn't read what's before `sealed`
-// either. That's the caller's word, so a repair only goes by `known`.
-pub fn find_end(turn: Turn, known: Position, sealed: Position) -> Position {
-  claim never uses files except [files.read, recover]
+// Unlike a commit, a sealing always lists the folder, and it skips what's before `sealed` too.
+// That's only the caller's word, so a rescan just goes by `known`.
+pub fn for_sealing(turn: Turn, known: Position, sealed: Position) -> Position {
+  claim never uses files except [files.read, rescan]
 
-  if turn.lock_state() is :marked { return recover(turn, known) }
+  if turn.lock_state() is :marked { return rescan(turn, known) }
   seen = if layout.is_before(known, sealed) { sealed } else { known }
-  clean_end(turn, reading.newest_file(turn.folder.readable), seen) else recover(turn, known)
+  newest = reading.newest_file(turn.folder.readable)
+  skim(turn.folder.readable, newest, seen) else rescan(turn, known)
 }
 
 // Returns the file that the note names, unless there's a sign of a later one. That may have been
 // started by hand, or by a commit that was interrupted before its mark.
+//
+// This has to come before `skim` looks at the file, since files are archived oldest first, and
+// without a turn. If a file is still there after the next one wasn't, that one wasn't archived.
 fn noted_newest(turn: Turn, known: Position) -> FileNumber? {
   file = try turn.read_note()
   if file < known.file { return none }
@@ -48,22 +61,18 @@ fn noted_newest(turn: Turn, known: Position) -> FileNumber? {
   file
 }
 
-// Returns where the newest file ends, if only whole entries follow `seen`.
-// Otherwise it takes a scan of the whole file to say what's wrong. If the file has been replaced,
-// `seen` may just be in the middle of an entry.
-fn clean_end(turn: Turn, newest: FileNumber?, seen: Position) -> Position? {
+// Returns where the newest file ends, if only whole entries follow `seen`. Otherwise it takes a
+// rescan to say what's wrong. If the file has been replaced, `seen` may just be inside an entry.
+fn skim(folder: grants.Readable, newest: FileNumber?, seen: Position) -> Position? {
   file = try newest
   if file < seen.file { return none }
 
   start = if file == seen.file { seen } else { Position { file, offset: 0 } }
-  match try reading.reach(turn.folder.readable, start) {
+  match try reading.reach(folder, start) {
     :before_it => none
     :at_it => start
     :past_it => {
-      scanned = reading.scan(turn.folder.readable, start, (_, _) => {}) catch Damaged(_) {
-        return none
-      }
-
+      scanned = reading.scan(folder, start, (_, _) => {}) catch Damaged(_) { return none }
       if scanned.has_leftovers() { none } else { scanned.end }
     }
   }
@@ -71,7 +80,7 @@ fn clean_end(turn: Turn, newest: FileNumber?, seen: Position) -> Position? {
 
 // Settles any append that was interrupted, and returns where the journal's last entry ends. Older
 // files may have been archived, but it fails if the journal ends before `known`.
-pub fn recover(turn: Turn, known: Position = layout.beginning) -> Position {
+fn rescan(turn: Turn, known: Position) -> Position {
   // A repair only ever cuts what follows the whole entries that a replay of the file would find.
   claim before cut(_, at) {
     last reading.scan(_, from, stop, _) returned scanned
