@@ -266,7 +266,7 @@ pub fn Journal.seal(self, earlier: Seal = Seal.blank(1)) -> Seal
     last ends.for_sealing returned found
       and last sealing.extend(_, from, end) returned seal
       and from == earlier
-      and end == found
+      and found == :end(end)
       and result == seal
   }
 
@@ -296,17 +296,10 @@ pub fn Journal.seal(self, earlier: Seal = Seal.blank(1)) -> Seal
   claim never uses grants.Writable.save_with except [repairing.repair]
   claim never uses grants.File.resize except [turns.Turn.mark, turns.Turn.unmark, repairing.cut]
 
-  end = turns.in_turn(
-    @folder,
-    turn => ends.for_sealing(turn, @end, earlier.end),
-  ) catch Damaged(damage) {
-    // A cut that broke the earlier seal is also damage, if this writer knew of what's gone.
-    sealing.check_length(@folder.readable, earlier)
-    fail damage
-  }
+  found = turns.in_turn(@folder, turn => ends.for_sealing(turn, @end, earlier.end))
 
-  // All that's before `end` is on the disk and won't change, so it's read after the turn.
-  sealing.go_on(@folder.readable, earlier, end)
+  // All that's before the end is on the disk and won't change, so it's read after the turn.
+  sealing.go_on(@folder.readable, earlier, found)
 }
 
 // Calls `replay` on this journal's folder.

@@ -35,15 +35,21 @@ pub fn for_commit(turn: Turn, known: Position) -> Position {
   skim(turn.folder.readable, newest, known) else rescan(turn, known)
 }
 
+// A sealing gets damage as an answer, since its earlier seal may turn out to be the real trouble.
+pub type Found = end(Position) | damage(Damaged)
+
 // Unlike a commit, a sealing always lists the folder, and it skips what's before `sealed` too.
 // That's only the caller's word, so a rescan just goes by `known`.
-pub fn for_sealing(turn: Turn, known: Position, sealed: Position) -> Position {
+pub fn for_sealing(turn: Turn, known: Position, sealed: Position) -> Found {
   claim never uses files except [files.read, rescan]
 
-  if turn.lock_state() is :marked { return rescan(turn, known) }
-  seen = if layout.is_before(known, sealed) { sealed } else { known }
-  newest = reading.newest_file(turn.folder.readable)
-  skim(turn.folder.readable, newest, seen) else rescan(turn, known)
+  if turn.lock_state() is not :marked {
+    seen = if layout.is_before(known, sealed) { sealed } else { known }
+    newest = reading.newest_file(turn.folder.readable)
+    if skim(turn.folder.readable, newest, seen) is some(end) { return :end(end) }
+  }
+
+  Found.end(rescan(turn, known)) catch Damaged(damage) { :damage(damage) }
 }
 
 // Returns the file that the note names, unless there's a sign of a later one. That may have been

@@ -1,6 +1,7 @@
 // Works out seals from a journal's files, to make them and to check them.
 
 import grants
+import ./ends { Found }
 import ./layout { Position, is_before }
 import ./reading { Damaged, MissingFile }
 import ./seals { Seal }
@@ -26,18 +27,27 @@ SealOutOfOrder is Shown {
   fn text(self) -> LogLine { "the seal {@seal.text()} ends before the one ahead of it" }
 }
 
-// Returns the seal of a journal that ends at `end`, going on from `earlier`.
-pub fn go_on(folder: grants.Readable, earlier: Seal, end: Position) -> Seal {
-  if earlier.end.file > end.file { fail MissingFile { file: earlier.end.file } }
+// Returns the seal of the journal as far as the end that was `found`, going on from `earlier`.
+pub fn go_on(folder: grants.Readable, earlier: Seal, found: Found) -> Seal {
+  if found is :end(end) and end.file < earlier.end.file {
+    fail MissingFile { file: earlier.end.file }
+  }
+
+  // A cut that broke the earlier seal is also damage, if this writer knew of what's gone. It's
+  // reported as the broken seal, so this comes first.
   check_length(folder, earlier)
 
-  // The file was too short when the end was found, though other writers have added to it since.
-  if is_before(end, earlier.end) { fail BrokenSeal { seal: earlier } }
-  extend(folder, earlier, end)
+  match found {
+    :damage(damage) => fail damage
+
+    // The file was too short when the end was found, though other writers have added to it since.
+    :end(end) if is_before(end, earlier.end) => fail BrokenSeal { seal: earlier }
+    :end(end) => extend(folder, earlier, end)
+  }
 }
 
 // Fails if the seal's file doesn't reach as far as the seal.
-pub fn check_length(folder: grants.Readable, seal: Seal) {
+fn check_length(folder: grants.Readable, seal: Seal) {
   if seal.end == layout.beginning { return }  // A journal has no files until its first append.
   reach = reading.reach(folder, seal.end) else fail MissingFile { file: seal.end.file }
   if reach is :before_it { fail BrokenSeal { seal } }

@@ -119,7 +119,7 @@ test "an earlier seal is broken if its file has been cut, even for the writer of
 test "an earlier seal is broken if it was past the journal's end, though its file has grown back" {
   _ = fill()
   end = Position { file: 3, offset: 200 }
-  expect go_on(grants.fake_folder().readable, seal_c, end) fails BrokenSeal { seal: seal_c }
+  expect go_on(grants.fake_folder().readable, seal_c, :end(end)) fails BrokenSeal { seal: seal_c }
 }
 
 test "an earlier seal is broken if its count can't go any higher" {
