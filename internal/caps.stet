@@ -1,8 +1,8 @@
 // Checks that a folder suits the cap that it's opened with.
 
 import grants
-import ./layout { FileNumber, Position }
-import ./reading
+import ./layout { FileNumber }
+import ./sizes
 import ./turns { Turn }
 
 // The folder already has a file that's larger than the cap.
@@ -31,24 +31,13 @@ pub fn check_folder_limit(turn: Turn, cap: Size) {
 pub fn check_file_sizes(folder: grants.Readable, cap: Size) {
   for item in folder.list(".") {
     file = layout.file_number(item.name) else continue
-    if item.stat.kind is :link {
-      check_linked_size(folder, file, cap)
-    } else if item.stat.size > cap {
-      fail FileOverCap { file, size: item.stat.size, cap }
+
+    // A file that can't be reached from here is left for whatever needs its entries.
+    measured = sizes.size_between(folder, file, item.stat, low: cap) catch e {
+      if e.reason is :denied | :invalid | :is_folder | :not_folder | :not_file { continue }
+      fail e
     }
-  }
-}
 
-// A link that leads to no file that can be read here is left for whatever needs its entries.
-fn check_linked_size(folder: grants.Readable, file: FileNumber, cap: Size) {
-  reach = reading.reach(folder, Position { file, offset: cap }) catch e {
-    if e.reason is :denied | :invalid | :is_folder | :not_folder | :not_file { return }
-    fail e
-  }
-
-  if reach is some(:past_it) {
-    var size = 0
-    folder.read_with(layout.file_name(file), bytes => { size += bytes.size })
-    fail FileOverCap { file, size, cap }
+    if measured is some(size) and size > cap { fail FileOverCap { file, size, cap } }
   }
 }

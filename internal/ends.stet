@@ -7,7 +7,8 @@
 import grants
 import ./layout { FileNumber, Position }
 import ./reading { Damaged, MissingFile }
-import ./repairing { cut, record, repair, scan_whole }
+import ./repairing { cut, repair, scan_whole }
+import ./sizes
 import ./time_limits
 import ./turns { Turn }
 
@@ -74,7 +75,7 @@ fn skim(folder: grants.Readable, newest: FileNumber?, seen: Position) -> Positio
   if file < seen.file { return none }
 
   start = if file == seen.file { seen } else { Position { file, offset: 0 } }
-  match try reading.reach(folder, start) {
+  match try sizes.reach(folder, start) {
     :before_it => none
     :at_it => start
     :past_it => {
@@ -100,7 +101,7 @@ fn rescan(turn: Turn, known: Position) -> Position {
   }
 
   // A record is only made of bytes that a scan has found to be there.
-  claim before record(_, removed) {
+  claim before repairing.record(_, removed) {
     last reading.scan returned scanned and removed.size > 0 and removed == scanned.leftovers()
   }
 
@@ -115,7 +116,7 @@ fn rescan(turn: Turn, known: Position) -> Position {
     files.read,
     Turn.mark,
     Turn.unmark,
-    record,
+    repairing.record,
     cut,
     grants.Writable.save_with,
   ]

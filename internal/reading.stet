@@ -219,22 +219,6 @@ pub fn read_from(folder: grants.Readable, at: Position, size: Size) -> List<u8> 
   }
 }
 
-pub type Reach = before_it | at_it | past_it
-
-// Says where a file ends, compared with this place in it, or none if the file is missing.
-pub fn reach(folder: grants.Readable, at: Position) -> Reach? {
-  stat = try folder.stat(layout.file_name(at.file))
-  var end = stat.size
-  if stat.kind is :link {
-    // That's the size of the link itself. Only a read follows it, so try a byte on each side.
-    start = Position { ..at, offset: max(at.offset - 1, 0) }
-    bytes = read_from(folder, start, 2) catch MissingFile(_) { return none }
-    end = start.offset + bytes.size
-  }
-
-  if end < at.offset { :before_it } else if end == at.offset { :at_it } else { :past_it }
-}
-
 // Whether every read of this file has agreed with `contents`, as it does if nothing changes it.
 pub spec fn holds(file: FileNumber, contents: [u8]) -> Bool {
   every grants.Readable.read_bytes_at(_, name, at, size) returned bytes {

@@ -53,7 +53,7 @@ fn remove_leftovers(turn: Turn, scanned: Scanned) {
 }
 
 // A record that's already there is synced again, since its writer may have been interrupted.
-pub fn record(turn: Turn, removed: Span) {
+fn record(turn: Turn, removed: Span) {
   turn.folder.with_open(records.record_name(removed), durable: true, file => sync(turn, file))
 }
 

@@ -5,6 +5,7 @@ import ./ends { Found }
 import ./layout { Position, is_before }
 import ./reading { Damaged, MissingFile }
 import ./seals { Seal }
+import ./sizes
 
 // The journal doesn't hold what this seal stands for.
 pub data BrokenSeal { seal: Seal }
@@ -49,7 +50,7 @@ pub fn go_on(folder: grants.Readable, earlier: Seal, found: Found) -> Seal {
 // Fails if the seal's file doesn't reach as far as the seal.
 fn check_length(folder: grants.Readable, seal: Seal) {
   if seal.end == layout.beginning { return }  // A journal has no files until its first append.
-  reach = reading.reach(folder, seal.end) else fail MissingFile { file: seal.end.file }
+  reach = sizes.reach(folder, seal.end) else fail MissingFile { file: seal.end.file }
   if reach is :before_it { fail BrokenSeal { seal } }
 }
 

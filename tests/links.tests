@@ -41,6 +41,13 @@ test "an open refuses a linked file that's over the cap" {
   }
 }
 
+test "an open gives a linked file's whole size, however far over the cap it is" {
+  size = 500 + each(1, 2, 3, 600_000)
+  Fs.write_file(file_1, List.filled(size, u8(0)))
+  link_to(file_1, "2026/{file_1}")
+  expect Journal.open(grants.fake_folder(), 500) fails FileOverCap { file: 1, size, cap: 500 }
+}
+
 test "a commit doesn't take the length of a link for that of the newest file" {
   var idle = open(cap), other = open(cap)
   first = Entry { ..numbered(1), change: "xx" }
