@@ -19,6 +19,7 @@ import ./internal/sealing
 import ./internal/seals
 import ./internal/time_limits
 import ./internal/turns
+import ./internal/walking
 import ./internal/writing
 
 // Who acted, what changed, and when.
@@ -34,7 +35,7 @@ pub type Position = layout.Position
 pub type Span = layout.Span
 
 // What a salvage hands over: `:entry(entry, at)`, or `:gap(span)` for bytes that it stepped over.
-pub type Salvaged = salvaging.Salvaged
+pub type Salvaged = walking.Salvaged
 
 // One line that stands for a stretch of entries. `seal.text()` gives that line, `Seal.parse(text)`
 // reads it, and `Seal.blank(file)` is the seal that covers nothing.

@@ -5,6 +5,7 @@ import io
 import ./encoding { Entry }
 import ./layout { FileNumber, Position, Span }
 import ./leftovers
+import ./walking { has_reached, holds, is_all_of, report }
 
 // What's at this position isn't an entry, and isn't what an interrupted append leaves.
 pub data Damaged { at: Position }
@@ -21,9 +22,6 @@ pub data MissingFile { file: FileNumber }
 MissingFile is Shown {
   fn text(self) -> LogLine { "{layout.file_name(@file)} is missing from the journal" }
 }
-
-// How much of a file is read at a time, unless one entry needs more.
-pub const read_size = 1 << 16
 
 pub fn newest_file(folder: grants.Readable) -> FileNumber? {
   claim if succeeds {
@@ -128,10 +126,13 @@ pub fn scan<E>(
   }
 
   // Each visit is to the entry whose bytes come next, so none is skipped, repeated or made up.
-  claim before report(entry, at, _) {
-    at.file == start.file and has_reached(start, at.offset) and every contents: List<u8> {
-      if holds(start.file, contents) { appears_at(contents, encoding.encoding(entry), at.offset) }
-    }
+  claim before report(item, _) {
+    item is :entry(entry, at)
+      and at.file == start.file
+      and has_reached(start, at.offset)
+      and every contents: List<u8> {
+        if holds(start.file, contents) { appears_at(contents, encoding.encoding(entry), at.offset) }
+      }
   } except [visit]
 
   // It only succeeds when all that's left is nothing, or an unfinished entry.
@@ -168,48 +169,12 @@ pub fn scan<E>(
 
   claim never uses files except [files.read, visit]
 
-  var at = start, wanted: Size = read_size
-  loop {
-    invariant at.file == start.file and has_reached(start, at.offset) and report never failed
-    invariant if stop is some(end) { at.offset <= end }
-    invariant every contents: List<u8> {
-      if is_all_of(start, stop, contents) { at.offset <= contents.size }
-    }
+  rest = walking.walk(folder, start, stop, :halt, item => {
+    if item is :entry(entry, at) { visit(entry, at) }
+  })
 
-    // Each read starts at an entry, so no entry is pieced together from two reads, between which
-    // a writer might have replaced an unfinished one.
-    bytes =
-      read_from(folder, at, if stop is some(end) { min(wanted, end - at.offset) } else { wanted })
-    is_last_read = bytes.size < wanted
-    spec read_at = at.offset
-    var rest = bytes[..]
-    while encoding.decode_first(rest) is some(entry) {
-      invariant read_at <= at.offset <= read_at + bytes.size
-        and rest == bytes[at.offset - read_at..]
-      decreases rest.size
-
-      // Until something follows an entry, a writer may take it back and put another in its place.
-      // The next read couldn't go on from its end, so that read takes the entry again.
-      size = encoding.encoded_size(entry)
-      if size == rest.size and not is_last_read { break }
-
-      report(entry, at, visit)
-      at.offset += size
-      rest = rest[size..]
-    }
-
-    if is_last_read {
-      if not leftovers.is_unfinished_entry(rest, at.offset) { fail Damaged { at } }
-      return Scanned { end: at, leftover_size: rest.size }
-    }
-
-    if rest.size == bytes.size { wanted *= 2 }
-  }
-}
-
-// A claim can name the calls of this, but not those of `visit`.
-fn report<E>(entry: Entry, at: Position, visit: fn(Entry, Position) fails E) fails E {
-  visit(entry, at)
+  if not leftovers.is_unfinished_entry(rest.bytes, rest.at.offset) { fail Damaged { at: rest.at } }
+  Scanned { end: rest.at, leftover_size: rest.bytes.size }
 }
 
 pub fn read_from(folder: grants.Readable, at: Position, size: Size) -> List<u8> {
@@ -217,26 +182,4 @@ pub fn read_from(folder: grants.Readable, at: Position, size: Size) -> List<u8> 
     if e.reason is :missing { fail MissingFile { file: at.file } }
     fail e
   }
-}
-
-// Whether every read of this file has agreed with `contents`, as it does if nothing changes it.
-pub spec fn holds(file: FileNumber, contents: [u8]) -> Bool {
-  every grants.Readable.read_bytes_at(_, name, at, size) returned bytes {
-    name != layout.file_name(file)
-      or bytes == contents[min(at, contents.size)..min(at + size, contents.size)]
-  }
-}
-
-// Whether `contents` is the file as far as `stop`, and reaches `start`.
-spec fn is_all_of(start: Position, stop: Size?, contents: [u8]) -> Bool {
-  holds(start.file, contents)
-    and start.offset <= contents.size
-    and if stop is some(end) { contents.size <= end }
-}
-
-// Whether the last entry that was visited ends at `offset`, or none was and the scan starts there.
-spec fn has_reached(start: Position, offset: Int) -> Bool {
-  (report never called and offset == start.offset)
-    or (last report(entry, at, _) returned _
-      and offset == at.offset + encoding.encoding(entry).size)
 }

@@ -1,4 +1,5 @@
 import system { FakeDisk }
+import ./walking { read_size }
 
 with Fs, Disk, FileInfo, FileControl = FakeDisk.new()
 

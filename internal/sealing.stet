@@ -6,6 +6,7 @@ import ./layout { Position, is_before }
 import ./reading { Damaged, MissingFile }
 import ./seals { Seal }
 import ./sizes
+import ./walking
 
 // The journal doesn't hold what this seal stands for.
 pub data BrokenSeal { seal: Seal }
@@ -127,11 +128,11 @@ fn extend(folder: grants.Readable, earlier: Seal, end: Position) -> Seal {
   }
 
   // As many entries are added to the seal as those scans found.
-  claim if succeeds { Seal.with_entry.calls.size == reading.report.calls.size }
+  claim if succeeds { Seal.with_entry.calls.size == walking.report.calls.size }
 
   var seal = earlier
   for file in earlier.end.file..=end.file {
-    invariant Seal.with_entry.calls.size == reading.report.calls.size
+    invariant Seal.with_entry.calls.size == walking.report.calls.size
     invariant reading.scan.calls.size == file - earlier.end.file
 
     start = if file == earlier.end.file { earlier.end } else { Position { file, offset: 0 } }

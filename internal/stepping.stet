@@ -7,7 +7,7 @@ import crc
 import ./encoding { Entry, checksum_size, decode_first, decode_header, header_size }
 
 // Returns how many bytes of damaged entries `bytes` starts with, and the whole entry after them.
-pub fn next_entry(bytes: [u8]) -> (Size, Entry)? {
+pub inline fn next_entry(bytes: [u8]) -> (Size, Entry)? {
   claim terminates
 
   // The entry is really there, and nothing is skipped if `bytes` starts with one.
