@@ -4,23 +4,26 @@ pub module
 
 must be proved
 
-import grants
+import grants { File, Writable }
 import io
 import ./internal/caps
 import ./internal/encoding
 import ./internal/ends
-import ./internal/handles { is_numbered }
 import ./internal/layout
+import ./internal/promises {
+  goes_at_end, goes_to_found_end, is_at_or_after, is_only_write, left_no_write,
+  loses_nothing_unrecorded, takes_back_own_write, was_then_synced, was_written_at,
+}
 import ./internal/reading
 import ./internal/records
 import ./internal/repairing
 import ./internal/salvaging
 import ./internal/sealing
 import ./internal/seals
-import ./internal/time_limits
-import ./internal/turns
+import ./internal/time_limits { has_checked_time }
+import ./internal/turns { Turn, has_lock, in_turn, is_lock }
 import ./internal/walking
-import ./internal/writing
+import ./internal/writing { write_entry }
 
 // Who acted, what changed, and when.
 pub type Entry = encoding.Entry
@@ -64,50 +67,53 @@ pub fn encoded_size(entry: Entry) -> Size { encoding.encoded_size(entry) }
 // One that runs out of time fails as `:busy` or `:canceled`, within the limits in README.md.
 pub unique type Journal { folder: grants.Writable, pub readonly cap: Size, end: Position }
 
+// An open, a commit and a sealing each end their claims with *the writers' limits*: whichever
+// helper does the work, nothing is removed or renamed, and only the named ones sync, cut or replace
+// a file. Those four claims are the same in each, but for the additions that a comment there names.
+// They can't be written just once, since a `never uses` has no name, and one at the top of this
+// file would also bind the code that calls the package.
+
 // Opens the journal in `folder`, and creates the folder if it's missing. If a crash has left part
 // of an entry, that's removed, and `removals` lists it from then on.
 pub fn Journal.open(take folder: grants.Writable, cap: Size) -> Journal
     fails CapOverFolderLimit | FileOverCap | Damaged | MissingFile | io.Error uses files {
   claim if succeeds { result.cap == cap and ends.is_settled() }
 
+  // No bytes are added, and none go without a record.
+  claim before File.write_at(_, _, data) { data.is_empty() }
+  claim before File.resize(file, size) { loses_nothing_unrecorded(file, size) }
+
   // The journal's files only change in a repair, and that's made during a turn.
-  claim before ends.for_open(_) { turns.has_lock() }
+  claim before ends.for_open(_) { has_lock() }
   claim never uses files except [
     files.read,
-    grants.Writable.make_folders,
-    turns.in_turn,
+    Writable.make_folders,
+    in_turn,
     caps.check_folder_limit,
     ends.for_open,
   ]
 
-  // No bytes go without a record that's safely on disk, whichever helper removes them.
-  claim before grants.File.resize(file, size) {
-    turns.is_lock(file) or repairing.is_recorded(file, size)
-  }
-
-  // Nothing is removed, renamed or added to, whichever helper might do it.
-  claim before grants.File.write_at(_, _, data) { data.is_empty() }
+  // The writers' limits, plus `make_folders`, and `write_at` to test the folder's limit.
+  claim never uses File.sync except [time_limits.sync]
+  claim never uses File.resize except [Turn.mark, Turn.unmark, repairing.cut]
+  claim never uses Writable.save_with except [repairing.repair]
   claim never uses files except [
     files.read,
-    grants.Writable.make_folders,
-    grants.Writable.with_open,
-    grants.Writable.save_with,
-    grants.File.lock,
-    grants.File.write_at,
-    grants.File.resize,
-    grants.File.sync,
+    File.lock,
+    File.sync,
+    File.resize,
+    Writable.save_with,
+    Writable.with_open,
+    Writable.make_folders,
+    File.write_at,
   ]
-
-  claim never uses grants.File.sync except [time_limits.sync]
-  claim never uses grants.Writable.save_with except [repairing.repair]
-  claim never uses grants.File.resize except [turns.Turn.mark, turns.Turn.unmark, repairing.cut]
 
   folder.make_folders(".")
   caps.check_file_sizes(folder.readable, cap)
 
   // With this limit, the folder itself would refuse a write that went past the cap.
   capped = folder.with_max_file_size(cap)
-  end = turns.in_turn(capped, turn => {
+  end = in_turn(capped, turn => {
     caps.check_folder_limit(turn, cap)
     ends.for_open(turn)
   })
@@ -138,99 +144,47 @@ pub fn Journal.reserve(self, entry: Entry) -> Reservation fails TooLarge uses no
 // safely on disk. Any failure but `InDoubt` abandons the append, and leaves none of it on disk.
 pub fn Journal.commit(edit self, take reservation: Reservation) -> Position
     fails TooLarge | InDoubt | OutOfFileNumbers | Damaged | MissingFile | io.Error uses files {
-  // Apart from the lock file's note, there's at most one write, which has the whole entry and ends
-  // within the cap.
-  claim before grants.File.write_at(file, offset, data) {
-    if turns.is_lock(file) {
-      offset + data.size <= turns.note_size
-    } else {
-      grants.File.write_at never called
-        and data == old reservation.bytes
-        and offset + data.size <= old @cap
-    }
+  // The entry is written once, at the journal's end, and is then synced or else taken back.
+  spec entry = old reservation.bytes
+  claim before File.write_at(file, at, data) { is_only_write(file, at, data, entry, old @cap) }
+  claim before File.write_at(file, at, data) { goes_at_end(file, at, data.size, old @cap) }
+  claim if succeeds { was_written_at(result) and was_then_synced(result) }
+  claim if fails and not fails InDoubt(_) { left_no_write() }
+  claim before File.resize(file, size) {
+    loses_nothing_unrecorded(file, size) or takes_back_own_write(file, size)
   }
 
-  // It goes at the end that was found in this turn, or if it doesn't fit, starts the next file.
-  claim before grants.File.write_at(file, offset, data) {
-    turns.is_lock(file)
-      or (last ends.for_commit returned end
-        and if end.offset + data.size <= old @cap {
-          is_numbered(file, end.file) and offset == end.offset
-        } else {
-          is_numbered(file, end.file + 1) and offset == 0
-        })
-  }
-
-  // Success means that the write was made at the position that's returned, and then synced.
+  // Whatever the disk says, this writer's earlier entries are never written over or cut off.
+  claim before repairing.cut(_, at) { is_at_or_after(at, old @end) }
+  claim if succeeds { is_at_or_after(result, old @end) } else { @end == old @end }
   claim if succeeds {
-    any grants.File.write_at(file, offset, _) returned _ {
-      is_numbered(file, result.file) and offset == result.offset
-    }
+    @end.file == result.file and @end.offset == result.offset + entry.size
   }
 
-  claim if succeeds {
-    after grants.File.write_at(written, _, _) returned _ {
-      turns.is_lock(written)
-        or any grants.File.sync(file) returned _ { is_numbered(file, result.file) }
-    }
-  }
+  // It all happens in one turn, and a task that's out of time begins no write.
+  claim in_turn.calls.size <= 1
+  claim before ends.for_commit(_, _) { has_lock() }
+  claim before write_entry(_, _, _) { has_lock() and ends.is_settled() and has_checked_time() }
+  claim never uses files except [in_turn, ends.for_commit, write_entry]
 
-  // Whatever the disk says, an entry is never put on or before one that this writer committed.
-  claim if succeeds {
-    (result.file, result.offset) >= (old @end.file, old @end.offset)
-      and @end.file == result.file
-      and @end.offset == result.offset + old reservation.bytes.size
-  } else {
-    @end == old @end
-  }
-
-  // Nor is such an entry cut off, even if it now looks like a crash's leftovers.
-  claim before repairing.cut(_, at) { (at.file, at.offset) >= (old @end.file, old @end.offset) }
-
-  // No bytes go without a record that's safely on disk, unless they're this commit's own write.
-  claim before grants.File.resize(file, size) {
-    turns.is_lock(file)
-      or repairing.is_recorded(file, size)
-      or (grants.File.write_at called
-        and last layout.place returned at
-        and is_numbered(file, at.file)
-        and size == at.offset)
-  }
-
-  // A write that isn't committed is taken back, unless the caller is told that it's in doubt.
-  claim if fails and not fails InDoubt(_) {
-    not grants.File.write_at called
-      or (last layout.place returned at and last repairing.cut(_, end) returned _ and end == at)
-  }
-
-  // A task that's out of time begins no write, since it might have no time to take it back.
-  claim before writing.write_entry(_, _, _) { time_limits.has_been_checked() }
-
-  // Finding the end and writing there happen in one turn, and nothing else changes a file.
-  claim turns.in_turn.calls.size <= 1
-  claim before ends.for_commit(_, _) { turns.has_lock() }
-  claim before writing.write_entry(_, _, _) { turns.has_lock() and ends.is_settled() }
-  claim never uses files except [turns.in_turn, ends.for_commit, writing.write_entry]
-
-  // No helper adds to a file except by those writes, or removes or renames one.
+  // The writers' limits, plus `write_at` for the entry and the note.
+  claim never uses File.sync except [time_limits.sync]
+  claim never uses File.resize except [Turn.mark, Turn.unmark, repairing.cut]
+  claim never uses Writable.save_with except [repairing.repair]
   claim never uses files except [
     files.read,
-    grants.Writable.with_open,
-    grants.Writable.save_with,
-    grants.File.lock,
-    grants.File.write_at,
-    grants.File.resize,
-    grants.File.sync,
+    File.lock,
+    File.sync,
+    File.resize,
+    Writable.save_with,
+    Writable.with_open,
+    File.write_at,
   ]
 
-  claim never uses grants.File.sync except [time_limits.sync]
-  claim never uses grants.Writable.save_with except [repairing.repair]
-  claim never uses grants.File.resize except [turns.Turn.mark, turns.Turn.unmark, repairing.cut]
-
   Reservation { bytes } = take reservation
-  at = turns.in_turn(@folder, turn => {
+  at = in_turn(@folder, turn => {
     start = layout.place(ends.for_commit(turn, @end), bytes.size, @cap)
-    writing.write_entry(turn, start, bytes)
+    write_entry(turn, start, bytes)
     start
   })
 
@@ -245,7 +199,7 @@ pub fn Reservation.abandon(take self) uses nothing { Reservation { .. } = take s
 pub fn Journal.append(edit self, entry: Entry) -> Position
     fails TooLarge | InDoubt | OutOfFileNumbers | Damaged | MissingFile | io.Error uses files {
   spec bytes = encoding.encoding(entry)
-  claim before grants.File.write_at(file, _, data) { turns.is_lock(file) or data == bytes }
+  claim before File.write_at(file, _, data) { is_lock(file) or data == bytes }
   claim if bytes.size > old @cap {
     (fails TooLarge(refusal) and refusal.size == bytes.size) and Journal.commit never called
   }
@@ -261,43 +215,32 @@ pub fn Journal.append(edit self, entry: Entry) -> Position
 // from `earlier`, whose entries it doesn't recheck, and needs no file before that seal's.
 pub fn Journal.seal(self, earlier: Seal = Seal.blank(1)) -> Seal
     fails BrokenSeal | Damaged | MissingFile | io.Error uses files {
-  // The seal goes as far as the end that was found in a turn, once all before it was settled.
-  claim before ends.for_sealing(_, _, _) { turns.has_lock() }
-  claim if succeeds {
-    last ends.for_sealing returned found
-      and last sealing.extend(_, from, end) returned seal
-      and from == earlier
-      and found == :end(end)
-      and result == seal
-  }
+  claim if succeeds { goes_to_found_end(result, earlier) }
 
-  // That turn is over before the entries are read for the seal.
-  claim turns.in_turn.calls.size <= 1
-  claim before sealing.extend(_, _, _) { turns.in_turn returned _ and ends.is_settled() }
-  claim never uses files except [files.read, turns.in_turn, ends.for_sealing]
+  // No bytes go without a record, and this writer's own entries don't go at all.
+  claim before File.resize(file, size) { loses_nothing_unrecorded(file, size) }
+  claim before repairing.cut(_, at) { is_at_or_after(at, @end) }
 
-  // No bytes go without a record that's safely on disk, and nor do this writer's own entries.
-  claim before grants.File.resize(file, size) {
-    turns.is_lock(file) or repairing.is_recorded(file, size)
-  }
+  // The end is found in one turn, which is over before the entries are read for the seal.
+  claim in_turn.calls.size <= 1
+  claim before ends.for_sealing(_, _, _) { has_lock() }
+  claim before sealing.extend(_, _, _) { in_turn returned _ and ends.is_settled() }
+  claim never uses files except [files.read, in_turn, ends.for_sealing]
 
-  claim before repairing.cut(_, at) { (at.file, at.offset) >= (@end.file, @end.offset) }
-
-  // Nothing is removed, renamed or added to, whichever helper might do it.
+  // Just the writers' limits, so it adds nothing to any file.
+  claim never uses File.sync except [time_limits.sync]
+  claim never uses File.resize except [Turn.mark, Turn.unmark, repairing.cut]
+  claim never uses Writable.save_with except [repairing.repair]
   claim never uses files except [
     files.read,
-    grants.Writable.with_open,
-    grants.Writable.save_with,
-    grants.File.lock,
-    grants.File.resize,
-    grants.File.sync,
+    File.lock,
+    File.sync,
+    File.resize,
+    Writable.save_with,
+    Writable.with_open,
   ]
 
-  claim never uses grants.File.sync except [time_limits.sync]
-  claim never uses grants.Writable.save_with except [repairing.repair]
-  claim never uses grants.File.resize except [turns.Turn.mark, turns.Turn.unmark, repairing.cut]
-
-  found = turns.in_turn(@folder, turn => ends.for_sealing(turn, @end, earlier.end))
+  found = in_turn(@folder, turn => ends.for_sealing(turn, @end, earlier.end))
 
   // All that's before the end is on the disk and won't change, so it's read after the turn.
   sealing.go_on(@folder.readable, earlier, found)

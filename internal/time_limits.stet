@@ -13,7 +13,7 @@ pub fn check(turn: Turn) uses files.read {
 }
 
 // Whether `check` has passed, or a read of the note has, which shows as much.
-pub spec fn has_been_checked() -> Bool {
+pub spec fn has_checked_time() -> Bool {
   grants.Readable.read_bytes_at(name: turns.lock_name) returned _
 }
 
