@@ -145,6 +145,17 @@ tail -n 2 seals/seals.txt > seals/later
 mv seals/later seals/seals.txt
 check_all || fail "the check of the later seals failed: $(cat "$work/output")"
 
+start "the newest file is damaged"
+commit 2 ann
+printf y | dd of=audit/00000003.journal bs=1 seek=500500 conv=notrunc 2> /dev/null
+expect_refusal '00000003.journal" is damaged at byte 500000'
+: > audit/00000004.journal
+printf 'seal1 0 4 0 %064d\n' 0 >> seals/seals.txt
+commit 1 ann
+expect_round
+tail -n 1 seals/seals.txt | grep -q '^seal1 1 4 100000 ' || fail "the seal is wrong"
+[ "$(sizes archive/*)" = "1000000 1000000 700000 " ] || fail "file 3 wasn't archived"
+
 start "other names are in both folders"
 touch archive/journal.lock archive/notes.journal audit/notes.journal
 expect_round
