@@ -20,29 +20,31 @@ Rule 7 has two exceptions, and the first is also the one exception to rule 6:
 - Damage that leaves a whole entry just where one should start isn't seen there. So if bytes are taken out or put in, and that moves an entry which another's text quotes to such a place, it's read as if it had been committed.
 
 ## Other rules
+### Crashes and repairs
 - The end of the newest file is taken for a crash if whatever is left of its first four bytes is an entry's marker, and either it stops early, or all that it has in one 512-byte sector is zeros, every byte of a checksum before that sector is right, and no later entry is found. One changed byte can look so, as when it zeroes the last nonzero byte that the entry has in a sector, or the entry's text fills a sector with NULs. So can zeros from an entry's start to the end of the file, however many committed entries they cover.
 - A power cut whose leftovers read as damage stops the journal until someone steps in, which is better than deleting real damage. That happens if it loses an entry's header and that entry's text quotes another, or if the disk leaves anything but zeros in a lost sector.
-- An append that's in doubt, or that a crash interrupts, is settled by the next open, commit or sealing, which keeps the entry if it's whole, and otherwise removes it and records that.
+- An entry whose commit a crash interrupted is kept if it's whole, as one that's in doubt is. A repair that removes nothing makes no record.
+- A repair needs room for a copy of the newest file, and until it's done journal.lock may hold one byte. A power cut during the copy can leave that as a hidden file, which the journal ignores and may never remove.
 - If a record can't be made, the open, commit or sealing fails with the disk's error, and the bytes stay. A repair that's interrupted later may leave a record of bytes that are still there, until the next repair.
-- A repair that removes nothing makes no record, and nor does a commit that takes back its own failed write. A commit with nothing to repair makes no sync for records.
-- Entries are in the order of their commits. Their times are the caller's, and aren't checked.
-- A reservation doesn't hold space on the disk, so its commit can still fail.
-- A writer never waits for another, since that would need a timer as well as the folder.
-- A replay or a salvage that runs during a commit may see that entry, even if its sync then fails and it's taken back. It's then the last entry that it sees.
-- A replay visits the entries before any damage, and then fails, so only a salvage gives the rest of that file, including the entries that a writer which was already open has committed since. To judge the damage, it or an open reads the rest of that file into memory.
-- A salvage only hands over a gap once it has found where that ends, so a disk error can come in its place.
-- A writer refuses to open a journal whose newest file is damaged, and leaves that file as it is. One that's already open only rereads the file for a repair, and then refuses too. To go on, create an empty file with the next number. Opens and commits don't read older files, except that an open measures any that's a link.
-- A rollover whose write fails may leave the new file empty, and the next entry goes there.
-- After an interrupted commit, the next writer replaces the newest file with a copy, and needs room for that. Until then journal.lock may hold one byte. A power cut during the copy can leave it as a hidden file, which the journal ignores and may never remove.
-- A commit leaves the number of its file in journal.lock, as 8 bytes, so that the next needn't list the folder. A commit only lists the folder if that note is gone or out of date, as it is after a repair, or after a commit that failed before its write.
-- The cap can be raised between runs. It can only be lowered as far as the largest file in the folder. A writer that's still open with a lower cap fails with the reason `:too_large` when it has to read a file that's over that cap.
-- An open refuses a linked file that's over the folder's own limit with the reason `:too_large`, as a replay does, since it can't be read to be measured. It ignores an older file's link that leads to nothing that it can read in the folder.
-- The monthly round archives a copy of a linked file and removes the link, but leaves the file that it led to.
+
+### Writers
+- A reservation doesn't hold space on the disk, so its commit can still fail. If that's a rollover, it may leave the new file empty, and the next entry goes there.
+- An open that's refused for damage leaves the file as it is. A writer that's already open only rereads the file for a repair, and is then refused too. Until then its commits succeed, though only a salvage can reach them. Opens and commits don't read older files, except that an open measures any that's a link.
+- A commit leaves its file's number in journal.lock, as 8 bytes. The next only lists the folder if that note is gone or out of date, as it is after a repair, or after a commit that failed before its write. A journal.lock of any other size but 0 calls for a repair.
+- The cap can be raised between runs, or lowered as far as the largest file. A writer that's still open with a lower cap fails with the reason `:too_large` when it has to read a file that's over that cap.
 - A program that was built with a version of the package from before records ignores them, and makes none when it repairs. One from before the note in journal.lock takes that for an interrupted commit, and makes a repair that removes nothing.
-- The newest file has to stay in the folder. If all are removed, a journal that's opened afterward starts again at 1.
-- A folder with no journal files replays and salvages as no entries, and files with other names are ignored.
+
+### Readers
+- A replay or a salvage that runs during a commit may see that entry, even if its sync then fails and it's taken back. It's then the last entry that it sees.
+- To judge damage, a replay or an open reads the rest of that file into memory. A salvage only hands over a gap once it has found where that ends, so a disk error can come in its place.
+
+### Files
+- A folder with no journal files replays and salvages as no entries, and a journal that's opened there starts again at file 1. Files with other names are ignored.
+- An open refuses a linked file that's over the folder's own limit with the reason `:too_large`, as a replay does, since it can't be read to be measured. It ignores an older file's link that leads to nothing that it can read in the folder.
+- When the monthly round archives a link, it leaves the file that the link led to.
+
+### Seals
 - Sealing looks for the journal's end from the earlier seal's, or from its writer's if that's later. It only reads what that seal covers if it has to repair, or what follows isn't whole entries. Then damage anywhere in the newest file stops it.
 - Sealing fails as damaged if entries that its writer knows of are gone, even where a replay would take that for a crash. It also does if the earlier seal now ends in the middle of an entry. If that seal's file is shorter than its offset, it names the seal as broken instead.
-- A check trusts all that's before its start, even if that file is now shorter than the start's offset. It needs no file for a seal that ends where the one ahead of it does.
-- A check stops at the first broken seal, missing file or disk error that it meets, oldest first.
+- A check trusts its start even if that file is now shorter than the start's offset. It needs no file for a seal that ends where the one ahead of it does. It stops at the first broken seal, missing file or disk error that it meets, oldest first.
 - A seal's text is only judged by its form, so numbers that no journal could give make a broken seal, and not a refused text. But a count or a file number over the largest Int is refused, as is an offset over 2^56.
