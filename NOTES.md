@@ -6,7 +6,7 @@
 3. No file in the folder ever exceeds the cap, however many records there are, and a new journal file starts only when the next entry wouldn't fit.
 4. An entry that's too large for any file is refused with its size, and nothing is written.
 5. An append that I start is either committed or abandoned, and an abandoned one leaves no bytes on disk. If a failed write can't be taken back, even just because that takes over 5 s, I'm told that it's in doubt.
-6. Once I'm told that an entry is committed, or I'm given a seal, no crash, power cut, disk error or other writer loses that entry or breaks that seal.
+6. Once I'm told that an entry is committed, or I'm given a seal, no crash, power cut, disk error or other writer loses that entry or breaks that seal, so long as nobody deletes journal.lock during a commit.
 7. Damage is reported. It's never replayed or salvaged as an entry, and a repair never deletes an entry that's still whole. So a salvage never searches for the next entry, since a text can quote one, and after a header that it can't recover the gap runs to the file's end.
 8. No repair removes a byte without a record that covers it, whatever crash, power cut or disk error interrupts it, and the journal never changes or deletes a record.
 9. A check never passes if an entry has been changed, moved, added or removed in the stretch that it checks, short of a SHA-256 collision.
